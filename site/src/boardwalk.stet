@@ -1,0 +1,81 @@
+// The parking places along the boardwalk, and the carts that stand in them.
+
+pub const place_count = 24
+
+// The player's cart is always the first one. The rivals follow, in the order of their turns.
+pub const player = 0
+
+// Places count from 0 at the left end, though the page numbers them from 1.
+pub type Place = Int where 0 <= it < place_count
+
+pub type Side = left | right
+
+// Where each cart is parked. No other file can write `places`, so nothing can break these claims.
+pub type Carts { pub readonly places: List<Place> }
+  claim @places.size >= 2
+  // Two carts never share a parking place.
+  claim every a in 0..@places.size {
+    every b in 0..@places.size { a == b or @places[a] != @places[b] }
+  }
+
+// Returns none if there are fewer than two carts, or if two of them would share a place.
+pub fn Carts.at(places: [Place]) -> Carts? {
+  claim if result is some(carts) { carts.places == places }
+
+  if places.size < 2 { return none }
+  for later in 0..places.size {
+    if places[..later].has(places[later]) { return none }
+  }
+
+  Carts { places }
+}
+
+pub fn Carts.count(self) -> Size { @places.size }
+
+// A cart's own place counts as free for it, since it may always stay where it is.
+pub fn Carts.is_free_for(self, cart: Int, place: Int) -> Bool {
+  claim result == every other in 0..@places.size { other == cart or @places[other] != place }
+
+  for other, taken in @places {
+    if other != cart and taken == place { return false }
+  }
+
+  true
+}
+
+pub fn Carts.moved(self, cart: Int, place: Place) -> Carts {
+  proved require 0 <= cart < @places.size and @is_free_for(cart, place)
+  claim result.places.size == @places.size and result.places[cart] == place
+  claim every other in 0..@places.size { other == cart or result.places[other] == @places[other] }
+
+  var places = @places
+  places[cart] = place
+  Carts { places }
+}
+
+// Where the player's cart comes to rest if it brakes for `aim`. That's the nearest free place, and
+// of two that are as near, the one that it's heading toward.
+pub fn Carts.stopping_place(self, aim: Place, heading: Side) -> Place {
+  claim @is_free_for(player, result)
+  claim if @is_free_for(player, aim) { result == aim }
+  claim every place in 0..place_count {
+    if @is_free_for(player, place) { (result - aim).abs() <= (place - aim).abs() }
+  }
+
+  var best = @places[player]
+  for place in 0..place_count {
+    if @is_free_for(player, place) and is_nearer(place - aim, best - aim, heading) { best = place }
+  }
+
+  best
+}
+
+// Compares two offsets from the same point. If they're the same size, the one on `side` wins.
+pub fn is_nearer(offset: Int, other: Int, side: Side) -> Bool {
+  if offset.abs() != other.abs() { return offset.abs() < other.abs() }
+
+  match side {
+    :left => offset < other
+    :right => offset > other
+  }
+}
