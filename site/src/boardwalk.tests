@@ -1,4 +1,4 @@
-fn carts_at(places: [Place]) -> Carts { Carts.at(places) else panic("the carts can't park there") }
+import ./helpers { carts_at }
 
 test "carts can't start in the same place, and one cart is no standoff" {
   expect Carts.at([3, 7, 3]) is none
