@@ -48,7 +48,7 @@ pub fn Carts.moved(self, cart: Int, place: Place) -> Carts {
   claim result.places.size == @places.size and result.places[cart] == place
   claim every other in 0..@places.size { other == cart or result.places[other] == @places[other] }
 
-  var places = @places
+  var places = copy @places
   places[cart] = place
   Carts { places }
 }
