@@ -1,0 +1,79 @@
+// One hour of the standoff: the player parks, each rival replies in turn, and then everyone buys.
+import ./boardwalk { Carts, Place, place_count, player }
+import ./market { Customer, Purchase }
+import ./rivals { Prospect, best_reply }
+
+// What an hour begins with. `reaches` says how many places each rival can move, in turn order.
+pub data Standoff { customers: List<Customer>, carts: Carts, reaches: List<Size> }
+  where reaches.size == carts.places.size - 1
+
+// `stages[n]` is the boardwalk just after cart n has had its turn.
+pub type Hour {
+  pub readonly start: Standoff,
+  pub readonly stages: List<Carts>,
+  pub readonly purchases: List<Purchase>,
+  pub readonly sales: List<Int>,
+}
+  claim @stages.size == @start.carts.places.size and @sales.size == @stages.size
+  claim every stage in @stages { stage.places.size == @stages.size }
+  // Each rival makes its best reply to the boardwalk that the turn before has left.
+  claim every rival in 1..@stages.size {
+    @stages[rival]
+      == after_reply(@start.customers, @stages[rival - 1], rival, @start.reaches[rival - 1])
+  }
+  // Nobody buys until every cart has parked.
+  claim @purchases == market.serve(@start.customers, @stages[@stages.size - 1])
+  claim @sales == market.sales(@start.customers, @stages[@stages.size - 1])
+
+fn after_reply(customers: [Customer], carts: Carts, rival: Int, reach: Size) -> Carts {
+  proved require 0 <= rival < carts.places.size
+
+  carts.moved(rival, best_reply(customers, carts, rival, reach))
+}
+
+pub fn Standoff.play(self, place: Place) -> Hour {
+  proved require @carts.is_free_for(player, place)
+  claim result.start == self and result.stages[0] == @carts.moved(player, place)
+
+  // No rival can push the player off the place that they chose.
+  claim every stage in result.stages { stage.places[player] == place }
+
+  var carts = @carts.moved(player, place)
+  var stages: List<Carts> = [carts]
+  for index, reach in @reaches {
+    invariant stages.size == index + 1 and stages[index] == carts
+    invariant stages[0] == @carts.moved(player, place)
+    invariant every stage in stages {
+      stage.places.size == @carts.places.size and stage.places[player] == place
+    }
+
+    invariant every rival in 1..=index {
+      stages[rival] == after_reply(@customers, stages[rival - 1], rival, @reaches[rival - 1])
+    }
+
+    carts = after_reply(@customers, carts, index + 1, reach)
+    stages.push(carts)
+  }
+
+  Hour {
+    start: self,
+    stages,
+    purchases: market.serve(@customers, carts),
+    sales: market.sales(@customers, carts),
+  }
+}
+
+// What the player would sell at each free place, once the rivals had replied.
+pub fn Standoff.hindsight(self) -> List<Prospect> {
+  var found = List<Prospect>()
+  for place in 0..place_count {
+    if @carts.is_free_for(player, place) {
+      found.push(Prospect { place, cones: @play(place).sales[player] })
+    }
+  }
+
+  found
+}
+
+// Where the carts stood while they were selling.
+pub fn Hour.carts(self) -> Carts { @stages[@stages.size - 1] }

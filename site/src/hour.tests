@@ -1,0 +1,73 @@
+import ./helpers { carts_at }
+import ./market { Lane, line_up }
+
+fn standoff(lanes: [Lane], places: [Place], reaches: [Size]) -> Standoff {
+  Standoff { customers: line_up(lanes), carts: carts_at(places), reaches }
+}
+
+test "each rival sees the moves that were made before its turn" {
+  // Everyone is at the left end, so each rival in turn hops to the front.
+  hour = standoff([0, 0, 0], [20, 7, 8], [3, 4]).play(6)
+  expect hour.stages.map(stage => stage.places) == [[6, 7, 8], [6, 5, 8], [6, 5, 4]]
+  expect hour.sales == [0, 0, 3]
+  expect hour.purchases.map(purchase => purchase.meters) == [80, 80, 80]
+}
+
+test "hindsight counts the rivals' replies, and leaves out their places" {
+  found = standoff([0, 1, 2, 40], [20, 10], [3]).hindsight()
+  expect found.size == 23
+  expect found[7..=10].map(it => (it.place, it.cones)) == [(7, 3), (8, 1), (9, 1), (11, 1)]
+}
+
+// This is a second telling of the rules, which shares no code with the first. For a tie, it looks
+// at how many people have already come from the same lane.
+fn plain_sales(lanes: [Lane], places: [Int]) -> List<Int> {
+  var sold = List.filled(places.size, 0)
+  for i, lane in lanes {
+    shortest = places.map(place => (2 * place - lane).abs()).min() else panic("no carts")
+    nearest = places.filter(place => (2 * place - lane).abs() == shortest).sorted()
+    chosen = nearest[lanes[..i].count(other => other == lane) % nearest.size]
+    sold[places.find(chosen) else panic("no such cart")] += 1
+  }
+
+  sold
+}
+
+fn plain_reply(lanes: [Lane], places: [Int], rival: Int, reach: Int) -> Int {
+  var ranked = List<(Int, Int, Int)>()
+  for step in -reach..=reach {
+    var tried = places.list()
+    tried[rival] += step
+    if 0 <= tried[rival] < 24 and tried.count(place => place == tried[rival]) == 1 {
+      ranked.push((-plain_sales(lanes, tried)[rival], step.abs(), tried[rival]))
+    }
+  }
+
+  ranked.sorted()[0].2
+}
+
+type Reach = Int where 0 <= it <= 6
+
+test "an hour goes as a plain model says" (
+  lanes: List<Lane>,
+  first: Place,
+  others: List<(Place, Reach)>,
+) {
+  var places: List<Place> = [first], reaches = List<Size>()
+  for (place, reach) in others {
+    if places.size < 5 and not places.has(place) {
+      places.push(place)
+      reaches.push(reach)
+    }
+  }
+
+  if reaches.is_empty() { return }
+  var expected = places.map(place => Int(place))
+  for index, reach in reaches {
+    expected[index + 1] = plain_reply(lanes, expected, index + 1, reach)
+  }
+
+  hour = standoff(lanes, places, reaches).play(first)
+  expect hour.carts().places.map(place => Int(place)) == expected
+  expect hour.sales == plain_sales(lanes, expected)
+}
