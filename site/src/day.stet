@@ -1,0 +1,74 @@
+// A whole day on one beach. Its number decides the tide and the crowd, so it can be played again.
+import random
+import ./beaches { Beach }
+import ./boardwalk { Carts, Place, player }
+import ./crowd { Sunbather }
+import ./hour { Hour, Standoff }
+import ./weather { Weather, hour_count, tide_hours }
+
+pub const last_day_number = 9999
+pub type DayNumber = Int where 1 <= it <= last_day_number
+
+// `crowds` has one for each hour of the day, and `hours` has those that have been played.
+pub type Day {
+  pub readonly beach: Beach,
+  pub readonly number: DayNumber,
+  pub readonly crowds: List<List<Sunbather>>,
+  pub readonly hours: List<Hour>,
+  pub readonly carts: Carts,
+  reaches: List<Size>,
+}
+  claim @crowds.size == hour_count and @hours.size <= hour_count
+  claim @reaches.size == @carts.places.size - 1
+  // The rivals see, and the carts serve, the crowd of that very hour.
+  claim every i in 0..@hours.size { @hours[i].start.customers == crowd.customers(@crowds[i]) }
+  // A cart only moves on its turn, and never between hours.
+  claim every i in 1..@hours.size { @hours[i].start.carts == @hours[i - 1].carts() }
+  claim @hours.is_empty() or @carts == @hours[@hours.size - 1].carts()
+
+pub fn Day.new(beach: Beach, number: DayNumber) -> Day {
+  var rng = random.stream(number, Int(beach))
+  var crowds = List<List<Sunbather>>(), people = List<Sunbather>()
+  for hour in 0..hour_count {
+    people = crowd.settle(people, hour, weather_on(beach, number, F64(hour)), edit rng)
+    crowds.push(people)
+  }
+
+  carts = Carts.at(beach.layout().starting_places) else panic("two carts start in one place")
+  reaches = List.filled_by(carts.count() - 1, index => beach.sellers()[index + 1].reach)
+  Day { beach, number, crowds, hours: [], carts, reaches }
+}
+
+// As on a real beach, the tide comes an hour later each day.
+fn weather_on(beach: Beach, number: DayNumber, time: F64) -> Weather {
+  Weather { layout: beach.layout(), tide_start: (-number).floor_mod(tide_hours), time }
+}
+
+pub fn Day.weather(self, time: F64) -> Weather { weather_on(@beach, @number, time) }
+
+pub fn Day.is_over(self) -> Bool { @hours.size == hour_count }
+
+// Plays the next hour with the player at `place`. It's refused if a rival is there, or after
+// closing.
+pub fn Day.park(edit self, place: Place) -> Bool {
+  claim result == (old @hours.size < hour_count and (old @carts).is_free_for(player, place))
+  claim if not result { identical(self, old self) }
+  claim if result {
+    @hours.size == old @hours.size + 1 and @carts.places[player] == place
+  }
+
+  // What has been sold stays sold.
+  claim every i in 0..old @hours.size { @hours[i] == (old @hours)[i] }
+
+  if @is_over() or not @carts.is_free_for(player, place) { return false }
+  customers = crowd.customers(@crowds[@hours.size])
+  played = Standoff { customers, carts: @carts, reaches: @reaches }.play(place)
+  @carts = played.carts()
+  @hours.push(played)
+  true
+}
+
+// The cones that each cart has sold over these hours.
+pub fn totals(hours: [Hour], cart_count: Size) -> List<Int> {
+  List.filled_by(cart_count, cart => hours.sum(hour => hour.sales[cart]))
+}

@@ -1,0 +1,44 @@
+import ./market { lane_count }
+
+test "everyone has a dry spot to themselves, on every beach and at every tide" {
+  set_time_limit(120s)
+  for beach in Beach.all {
+    for number in 1..=tide_hours {
+      day = Day(beach, number)
+      for hour, people in day.crowds {
+        weather = day.weather(F64(hour))
+        expect people.all(person => weather.is_dry(person.spot))
+        expect Set.of(people.map(person => person.spot)).size == people.size
+      }
+    }
+  }
+}
+
+test "a day's number decides its crowd" {
+  expect Day(:cove, 7).crowds == Day(:cove, 7).crowds
+  expect Day(:cove, 7).crowds != Day(:cove, 19).crowds
+}
+
+fn percent_in_shade(day: Day, hour: Int) -> Int {
+  weather = day.weather(F64(hour))
+  100 * day.crowds[hour].count(person => weather.is_shaded(person.spot)) / day.crowds[hour].size
+}
+
+test "the midday heat drives people into the shade" {
+  day = Day(each(Beach.all), 3)
+  expect percent_in_shade(day, 0) < 10 and percent_in_shade(day, 4) > 40
+}
+
+test "people follow the tide out onto the cove's flats" {
+  // At 5 pm the tide is low on day 7, and high on day 1.
+  expect Day(:cove, 7).crowds[7].count(person => person.spot.lane < lane_count / 2) > 45
+  expect Day(:cove, 1).crowds[7].count(person => person.spot.lane < lane_count / 2) < 15
+}
+
+test "a day has eight hours, and the player can't park on a rival" {
+  var day = Day(:spit, 1)
+  expect not day.park(7) and day.hours.is_empty()
+  for _ in 0..8 { expect day.park(0) }
+  expect day.is_over() and not day.park(0)
+  expect totals(day.hours, 3).sum() == 632
+}
