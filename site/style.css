@@ -7,7 +7,7 @@
   --font-heading: ui-rounded, "Arial Rounded MT Bold", "Trebuchet MS", system-ui, sans-serif;
 }
 
-body { background: light-dark(#fff8ec, #1d1a26); }
+html, body { background: light-dark(#fff8ec, #1d1a26); }
 
 /* The page is as wide as it can be with the beach and the brake both in the window. */
 main {
@@ -21,3 +21,9 @@ main {
 
 .stage { overflow: hidden; border-radius: var(--radius); user-select: none; }
 .stage svg { display: block; width: 100%; }
+
+/* Whatever belongs to a seller takes its color from --seller. */
+.seller-you { --seller: #e02f73; }
+.seller-nonna { --seller: #0f8f78; }
+.seller-captain { --seller: #5b58dc; }
+.seller-zippy { --seller: #d97400; }

@@ -1,4 +1,6 @@
 import ./day { Day }
+import ./carts
+import ./people
 import ./scenery
 import ./stage
 
@@ -17,7 +19,16 @@ view Page() {
         <scenery.Sky weather={@weather}/>
         <scenery.Skyline landmarks={@weather.layout.landmarks}/>
         <scenery.Shore weather={@weather}/>
+        <carts.Planks/>
+        <people.Crowd people={@day.crowds[0]} carts={@day.carts}/>
         <scenery.Shadows weather={@weather}/>
+        for cart, seller in @day.beach.sellers() key cart {
+          <carts.Cart
+            seller={seller}
+            x={F64(stage.place_x(@day.carts.places[cart]))}
+            y={stage.parked_y}
+          />
+        }
       </svg>
     </div>
   </main>

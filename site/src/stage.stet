@@ -2,7 +2,7 @@
 // then come the boardwalk, the sand and the water.
 
 pub const width = 1200
-pub const height = 570
+pub const height = 580
 
 pub const boardwalk_top = 152
 pub const parked_y = 188
@@ -11,7 +11,7 @@ pub const sand_top = 250
 
 pub const lane_width = 24
 pub const place_width = 2 * lane_width
-pub const row_height = 28
+pub const row_height = 30
 
 const margin = 48
 

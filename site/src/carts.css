@@ -1,0 +1,21 @@
+.planks { fill: #dcb283; }
+.plank-gap { fill: #c79a69; }
+.curb { fill: #80593a; }
+.bay { fill: white; fill-opacity: 0.14; stroke: white; stroke-opacity: 0.55; stroke-width: 1.5; }
+.place-number { fill: #fdf0dc; font-size: 13px; font-weight: 600; text-anchor: middle; }
+
+.cart-shadow { fill: #4b3320; opacity: 0.25; }
+.pole { fill: none; stroke: #5a4636; stroke-width: 2.5; stroke-linecap: round; }
+.canopy, .chest { fill: var(--seller); }
+.canopy { stroke: var(--seller); stroke-width: 2.5; stroke-linejoin: round; }
+.stripe { fill: #fffaf2; }
+.wafer { fill: #b9772c; }
+.initial { fill: white; font-size: 15px; font-weight: 800; text-anchor: middle; }
+.wheel { fill: #fffaf2; stroke: #453a4d; stroke-width: 2; }
+.wheel path { stroke-width: 1; }
+
+/* The picture is small on a phone, so it has half as many numbers, at a larger size. */
+@media (width < 640px) {
+  .place-number { font-size: 21px; }
+  .place-number.minor { display: none; }
+}

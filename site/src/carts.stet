@@ -1,0 +1,56 @@
+// The boardwalk's drawing, and the carts on it.
+import ./beaches { Seller }
+import ./boardwalk { place_count }
+import ./stage { boardwalk_top, place_width, sand_top }
+
+pub view Planks() {
+  <defs>
+    <pattern id="planks" width="16" height="10" patternUnits="userSpaceOnUse">
+      <rect class="plank-gap" width="1" height="10"/>
+    </pattern>
+  </defs>
+  <rect class="planks" y={boardwalk_top} width={stage.width} height={sand_top - boardwalk_top}/>
+  <rect fill="url(#planks)" y={boardwalk_top} width={stage.width} height="80"/>
+  <rect class="curb" y={sand_top - 18} width={stage.width} height="18"/>
+  for place in 0..place_count {
+    x = stage.place_x(place)
+    <rect
+      class="bay"
+      x={x - place_width / 2 + 3}
+      y={boardwalk_top + 5}
+      width={place_width - 6}
+      height="36"
+      rx="5"
+    />
+    <text class="place-number" class.minor={place % 2 == 0} x={x} y={sand_top - 4}>
+      {place + 1}
+    </text>
+  }
+}
+
+// A cart stands with its wheels at `y`. They turn as `x` changes.
+pub view Cart(seller: Seller, x: F64, y: Int) {
+  <g class="cart seller-{seller.name}" style.translate="{x.round_to(1)}px {y}px">
+    <ellipse class="cart-shadow" rx="22" ry="3.5"/>
+    <path class="pole" d="M 0 -30 V -62 M -19 -27 l -5 -5"/>
+    <path
+      class="canopy"
+      d="M -23 -50 a 23 21 0 0 1 46 0 q -5.75 5 -11.5 0 q -5.75 5 -11.5 0 q -5.75 5 -11.5 0 q -5.75 5 -11.5 0 z"
+    />
+    <path
+      class="stripe"
+      d="M 0 -71 Q -11.5 -66 -11.5 -50 q 5.75 5 11.5 0 z M 0 -71 Q 11.5 -66 11.5 -50 q 5.75 5 11.5 0 A 23 21 0 0 0 0 -71 z"
+    />
+    <path class="wafer" d="M 7 -39 h 9 l -4.5 9 z"/>
+    <circle class="stripe" cx="11.5" cy="-41" r="4.5"/>
+    <rect class="chest" x="-19" y="-31" width="38" height="24" rx="5"/>
+    <rect class="stripe" x="-20" y="-33" width="40" height="4.5" rx="2"/>
+    <text class="initial" y="-13">{seller.initial}</text>
+    for axle in [-12, 12] {
+      <g class="wheel" transform="translate({axle} -6) rotate({(x * 6.0).to_fixed(0)})">
+        <circle r="5.5"/>
+        <path d="M -5 0 h 10 M 0 -5 v 10"/>
+      </g>
+    }
+  </g>
+}
