@@ -22,6 +22,26 @@ main {
 .stage { overflow: hidden; border-radius: var(--radius); user-select: none; }
 .stage svg { display: block; width: 100%; }
 
+.stage .can-brake { cursor: pointer; touch-action: none; }
+
+main > header { display: flex; flex-wrap: wrap; gap: 0.25rem 1.5rem; align-items: center; }
+h1 { margin: 0 auto 0 0; color: var(--primary-text); font-size: clamp(1.1rem, 5vw, 1.6rem); font-weight: 800; }
+
+.conditions { display: flex; gap: 0.75rem; align-items: center; margin: 0; font-size: 1rem; }
+.conditions strong { min-width: 3.2em; font: 800 1.2rem var(--font-heading); }
+.weather { min-width: 11.5em; }
+.pips { display: flex; gap: 4px; }
+.pips i { width: 9px; height: 9px; border-radius: 50%; background: var(--border); }
+.pips .reached { background: #f5a524; }
+
+button.big {
+  min-width: 13rem;
+  min-height: 4rem;
+  border-radius: 2rem;
+  font: 800 1.3rem var(--font-heading);
+  touch-action: manipulation;
+}
+
 /* Whatever belongs to a seller takes its color from --seller. */
 .seller-you { --seller: #e02f73; }
 .seller-nonna { --seller: #0f8f78; }

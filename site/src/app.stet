@@ -1,35 +1,33 @@
-import ./day { Day }
-import ./carts
-import ./people
-import ./scenery
-import ./stage
-
-var day = Day(:cove, 3)
+import ./dock
+import ./game
+import ./picture
+import ./weather { clock, hour_count }
 
 view Page() {
-  live weather = @day.weather(0.0)
-
-  <main>
+  <main on.keydown={press_key(event)}>
     <header>
       <h1>"The Ice Cream Standoff"</h1>
-      <p class="conditions">{@weather.describe()}</p>
+      <Conditions/>
     </header>
-    <div class="stage">
-      <svg viewBox="0 0 {stage.width} {stage.height}" role="img" aria-label="The beach">
-        <scenery.Sky weather={@weather}/>
-        <scenery.Skyline landmarks={@weather.layout.landmarks}/>
-        <scenery.Shore weather={@weather}/>
-        <carts.Planks/>
-        <people.Crowd people={@day.crowds[0]} carts={@day.carts}/>
-        <scenery.Shadows weather={@weather}/>
-        for cart, seller in @day.beach.sellers() key cart {
-          <carts.Cart
-            seller={seller}
-            x={F64(stage.place_x(@day.carts.places[cart]))}
-            y={stage.parked_y}
-          />
-        }
-      </svg>
-    </div>
+    <div class="stage"><picture.Beach/></div>
+    <dock.Dock/>
   </main>
+}
+
+fn press_key(event: KeyEvent) {
+  // A key that's held down would otherwise run through the whole day.
+  if event.repeat and event.key is " " | "Enter" { return event.prevent_default() }
+  if event.key != " " { return }
+  event.prevent_default()
+  game.press()
+}
+
+view Conditions() {
+  <p class="conditions">
+    <strong>{clock(game.hour)}</strong>
+    <span class="pips" role="img" aria-label="Hour {game.hour + 1} of {hour_count}">
+      for hour in 0..hour_count { <i class.reached={hour <= game.hour}></i> }
+    </span>
+    <span class="weather">{game.today.weather(F64(game.hour)).describe()}</span>
+  </p>
 }

@@ -4,6 +4,13 @@
 .bay { fill: white; fill-opacity: 0.14; stroke: white; stroke-opacity: 0.55; stroke-width: 1.5; }
 .place-number { fill: #fdf0dc; font-size: 13px; font-weight: 600; text-anchor: middle; }
 
+.target { fill: var(--seller); stroke: white; stroke-width: 2.5; stroke-linejoin: round; }
+.target rect { fill-opacity: 0.55; }
+
+@media (prefers-reduced-motion: no-preference) {
+  .gliding, .gliding .wheel { transition: translate 0.55s ease-out, rotate 0.55s ease-out; }
+}
+
 .cart-shadow { fill: #4b3320; opacity: 0.25; }
 .pole { fill: none; stroke: #5a4636; stroke-width: 2.5; stroke-linecap: round; }
 .canopy, .chest { fill: var(--seller); }

@@ -28,9 +28,21 @@ pub view Planks() {
   }
 }
 
+// This marks the place where the player's cart would stop.
+pub view Target(place: Int) {
+  <g class="target seller-you" transform="translate({stage.place_x(place)} {boardwalk_top})">
+    <rect x="-21" y="5" width="42" height="36" rx="5"/>
+    <path d="M -11 -20 h 22 l -11 16 z"/>
+  </g>
+}
+
 // A cart stands with its wheels at `y`. They turn as `x` changes.
-pub view Cart(seller: Seller, x: F64, y: Int) {
-  <g class="cart seller-{seller.name}" style.translate="{x.round_to(1)}px {y}px">
+pub view Cart(seller: Seller, x: F64, y: Int, is_rolling: Bool = false) {
+  <g
+    class="cart seller-{seller.name}"
+    class.gliding={not is_rolling}
+    style.translate="{x.round_to(1)}px {y}px"
+  >
     <ellipse class="cart-shadow" rx="22" ry="3.5"/>
     <path class="pole" d="M 0 -30 V -62 M -19 -27 l -5 -5"/>
     <path
@@ -47,7 +59,7 @@ pub view Cart(seller: Seller, x: F64, y: Int) {
     <rect class="stripe" x="-20" y="-33" width="40" height="4.5" rx="2"/>
     <text class="initial" y="-13">{seller.initial}</text>
     for axle in [-12, 12] {
-      <g class="wheel" transform="translate({axle} -6) rotate({(x * 6.0).to_fixed(0)})">
+      <g class="wheel" style.translate="{axle}px -6px" style.rotate="{(x * 6.0).round()}deg">
         <circle r="5.5"/>
         <path d="M -5 0 h 10 M 0 -5 v 10"/>
       </g>

@@ -24,6 +24,9 @@
 .sunglasses { stroke: #25203a; stroke-width: 2.4; stroke-linecap: round; }
 .swim-ring { fill: none; stroke: #ffdf3d; stroke-width: 4; stroke-linecap: round; }
 
+.cone path { fill: #b9772c; }
+.cone circle { fill: #fffaf2; stroke: #b9772c; stroke-width: 0.7; }
+
 @keyframes arrive {
   from { opacity: 0; }
 }

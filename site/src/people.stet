@@ -1,11 +1,11 @@
 // The sunbathers. Each one's towel has the color of the cart that they'd buy from.
 import ./beaches { Seller }
-import ./boardwalk { Carts }
+import ./boardwalk { Carts, Place }
 import ./crowd { Sunbather, Temper }
 import ./market
 import ./stage
 
-pub view Crowd(people: List<Sunbather>, carts: Carts) {
+pub view Crowd(people: List<Sunbather>, carts: Carts, is_buying: Bool, has_cones: Bool) {
   live purchases = market.serve(crowd.customers(people), carts)
 
   // The towels all come first, so that nobody walks under one.
@@ -24,14 +24,32 @@ pub view Crowd(people: List<Sunbather>, carts: Carts) {
     }
   </g>
   <g>
-    for person in people {
-      <g
-        class="person skin-{person.id % 5}"
-        style.translate="{stage.lane_x(person.spot.lane)}px {towel_y(person)}px"
-        style.rotate="{tilt(person)}deg"
-      >
-        <Figure temper={person.temper}/>
-      </g>
+    for i, person in people {
+      <Person
+        person={person}
+        queue={if is_buying { some(carts.places[@purchases[i].cart]) } else { none }}
+        has_cone={has_cones}
+      />
+    }
+  </g>
+}
+
+// `queue` is the place of the cart that they've gone to, or none if they're on their towel.
+view Person(person: Sunbather, queue: Place?, has_cone: Bool) {
+  live point = match queue {
+    some(place) =>
+      (stage.place_x(place) + person.id * 11 % 41 - 20, stage.parked_y + 12 + person.id * 7 % 47)
+    none => (stage.lane_x(person.spot.lane), towel_y(person))
+  }
+
+  <g
+    class="person skin-{person.id % 5}"
+    style.translate="{@point.0}px {@point.1}px"
+    style.rotate="{tilt(person)}deg"
+  >
+    <Figure temper={person.temper}/>
+    if has_cone {
+      <g class="cone"><path d="M 4.5 -3 h 6 l -3 8 z"/><circle cx="7.5" cy="-5" r="3.4"/></g>
     }
   </g>
 }

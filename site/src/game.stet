@@ -1,0 +1,127 @@
+// The state of play. The rules settle a whole hour as soon as the player brakes, and the phases
+// then show it a move at a time.
+import ./boardwalk { Carts, player }
+import ./crowd
+import ./day { Day }
+import ./market
+import ./roll { Roll }
+import ./weather { hour_count }
+
+const places_a_second = 4.0
+const shift_ms = 1300.0
+
+pub type Phase =
+  | rolling
+  | braking
+  | weighing(rival: Int)
+  | moving(rival: Int)
+  | selling
+  | reviewing
+  | shifting
+  | closed
+
+pub var today = Day(:cove, 3)
+pub var phase = Phase.rolling
+pub var rolling_cart = Roll.from(0)
+
+// This is the hour that's shown, and `time` catches up with it while the tide and the shadows move.
+pub var hour = 0
+pub var time = 0.0
+
+pub live sellers = @today.beach.sellers()
+pub live people = @today.crowds[@hour]
+pub live customers = crowd.customers(@people)
+pub live is_last_hour = @hour == hour_count - 1
+pub live is_rolling = @phase == :rolling
+
+// Where a press would park the cart.
+pub live target = @today.carts.stopping_place(@rolling_cart.aim(), @rolling_cart.heading)
+
+pub live carts: Carts = match @phase {
+  :rolling => @today.carts.moved(player, @target)
+  :braking => @today.hours[@hour].stages[player]
+  :weighing(rival) => @today.hours[@hour].stages[rival - 1]
+  :moving(rival) => @today.hours[@hour].stages[rival]
+  :selling | :reviewing | :shifting | :closed => @today.carts
+}
+
+// What each cart would sell if they all stayed where they're shown.
+pub live shares = market.sales(@customers, @carts)
+
+// An hour isn't in the score until its cones have been handed over.
+pub live totals = day.totals(
+  @today.hours[..if @phase is :reviewing | :closed { @hour + 1 } else { @hour }],
+  @sellers.size,
+)
+
+// The game has one button, and this is what it does.
+pub fn press() {
+  match @phase {
+    :rolling => brake()
+    :weighing(_) | :moving(_) => skip_replies()
+    :reviewing => if @is_last_hour { @phase = :closed } else { start_next_hour() }
+
+    // These soon pass, and they keep a double press from doing two things.
+    :braking | :selling | :shifting | :closed => return
+  }
+}
+
+pub fn brake() {
+  if @is_rolling and @today.park(@target) { show_replies() }
+}
+
+task keep_rolling {
+  run while @is_rolling
+
+  var last_frame = await Window.next_frame()
+  loop {
+    now = await Window.next_frame()
+
+    // A hidden tab gets no frames, so a long gap counts as a short one.
+    @rolling_cart.advance(places_a_second * min(now - last_frame, 100.0) / 1000.0)
+    last_frame = now
+  }
+}
+
+action show_replies() {
+  restart if running
+
+  @phase = :braking
+  await sleep(600ms)
+  for rival in 1..@sellers.size {
+    @phase = :weighing(rival)
+    await sleep(1s)
+    @phase = :moving(rival)
+    await sleep(800ms)
+  }
+
+  sell()
+}
+
+fn skip_replies() {
+  show_replies.stop()
+  sell()
+}
+
+action sell() {
+  restart if running
+
+  @phase = :selling
+  await sleep(1400ms)
+  @phase = :reviewing
+}
+
+action start_next_hour() {
+  restart if running
+
+  @phase = :shifting
+  @hour += 1
+  @rolling_cart = Roll.from(@today.carts.places[player])
+  started = await Window.next_frame()
+  while @time < F64(@hour) {
+    now = await Window.next_frame()
+    @time = F64(@hour - 1) + min((now - started) / shift_ms, 1.0)
+  }
+
+  @phase = :rolling
+}

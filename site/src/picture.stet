@@ -1,0 +1,55 @@
+// The whole beach, as the game has it now.
+import ./boardwalk { player }
+import ./carts
+import ./game
+import ./people
+import ./scenery
+import ./stage
+
+pub view Beach() {
+  live weather = game.today.weather(game.time)
+
+  <svg
+    viewBox="0 0 {stage.width} {stage.height}"
+    role="img"
+    aria-label="The beach"
+    class.can-brake={game.phase == :rolling}
+    on.pointerdown={if event.button == 0 { game.brake() }}
+  >
+    <scenery.Sky weather={@weather}/>
+    <scenery.Skyline landmarks={game.today.beach.layout().landmarks}/>
+    <scenery.Shore weather={@weather}/>
+    <scenery.Shadows weather={@weather}/>
+    <carts.Planks/>
+    if game.is_rolling { <carts.Target place={game.target}/> }
+    for rival in 1..game.sellers.size {
+      <carts.Cart
+        seller={game.sellers[rival]}
+        x={F64(stage.place_x(game.carts.places[rival]))}
+        y={stage.parked_y}
+      />
+    }
+    <PlayersCart/>
+    <people.Crowd
+      people={game.people}
+      carts={game.carts}
+      is_buying={game.phase == :selling}
+      has_cones={game.phase == :reviewing}
+    />
+  </svg>
+}
+
+view PlayersCart() {
+  live position = if game.is_rolling {
+    game.rolling_cart.position
+  } else {
+    F64(game.carts.places[player])
+  }
+
+  <carts.Cart
+    seller={:you}
+    x={stage.x_at(2.0 * @position)}
+    y={if game.is_rolling or game.phase == :shifting { stage.rolling_y } else { stage.parked_y }}
+    is_rolling={game.is_rolling}
+  />
+}

@@ -1,0 +1,49 @@
+// Steps and readings that the page tests share.
+import test_tabs { BrowserTab, becomes_true, css, open_tab }
+
+// Opens a game in which the cart is already rolling.
+pub fn start_game() -> BrowserTab {
+  tab = open_tab("/")
+  tab.set_frame_rate(10)
+  tab
+}
+
+// The two numbers in a text such as "translate(96 152)" or "translate: 96px 188px; rotate: 3deg".
+fn translation(text: Str) -> (F64, F64) {
+  after = text.cut_text("translate").1 else panic("there's no translation in {text}")
+  numbers = after
+    .replace("px", " ")
+    .replace("(", " ")
+    .replace(")", " ")
+    .replace(":", " ")
+    .words()
+    .list()
+    .filter_map(word => word.utf8()?.to_float())
+  (numbers[0], numbers[1])
+}
+
+pub fn position(tab: BrowserTab, selector: Str) -> (F64, F64) {
+  translation(tab.attribute(css(selector), "style") else "")
+}
+
+// Places are 48 units apart, and the one that the page calls 1 is at 48.
+pub fn place_of(tab: BrowserTab, seller: Str) -> Int {
+  (position(tab, ".cart.seller-{seller}").0 / 48.0).round().to_int_clamped(0, 99)
+}
+
+pub fn marked_place(tab: BrowserTab) -> Int {
+  (x, _) = translation(tab.attribute(css(".target"), "transform") else "")
+  (x / 48.0).round().to_int_clamped(0, 99)
+}
+
+pub fn roll_to(tab: BrowserTab, place: Int) {
+  expect becomes_true(30s, () => marked_place(tab) == place)
+}
+
+pub fn await_button(tab: BrowserTab, label: Str) {
+  expect becomes_true(15s, () => tab.texts(css("#press")) == [label])
+}
+
+pub fn commentary(tab: BrowserTab) -> Text { tab.texts(css(".commentary")).join("") }
+
+pub fn scores(tab: BrowserTab) -> List<Text> { tab.texts(css(".scores .total")) }
