@@ -70,6 +70,10 @@ pub fn Carts.stopping_place(self, aim: Place, heading: Side) -> Place {
   best
 }
 
+pub fn Carts.after_braking(self, aim: Place, heading: Side) -> Carts {
+  @moved(player, @stopping_place(aim, heading))
+}
+
 // Compares two offsets from the same point. If they're the same size, the one on `side` wins.
 pub fn is_nearer(offset: Int, other: Int, side: Side) -> Bool {
   if offset.abs() != other.abs() { return offset.abs() < other.abs() }

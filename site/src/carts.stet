@@ -32,7 +32,7 @@ pub view Planks() {
 pub view Target(place: Int) {
   <g class="target seller-you" transform="translate({stage.place_x(place)} {boardwalk_top})">
     <rect x="-21" y="5" width="42" height="36" rx="5"/>
-    <path d="M -11 -20 h 22 l -11 16 z"/>
+    <path d="M 0 -34 V 4"/>
   </g>
 }
 

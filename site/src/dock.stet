@@ -1,10 +1,11 @@
 // The controls under the beach: the score, a line about what's happening, and the one button.
+import ./commentary
 import ./game { Phase }
 
 pub view Dock() {
   <section class="dock" aria-label="Controls">
     <Scores/>
-    <p class="commentary" role="status">{commentary()}</p>
+    <p class="commentary" role="status">{commentary.current()}</p>
 
     // A click only comes when the mouse is let go, which is late for a brake. So a pointer acts as
     // it goes down, and the only clicks that count are those that no pointer made.
@@ -40,27 +41,4 @@ view Scores() {
       </li>
     }
   </ul>
-}
-
-fn commentary() -> Text {
-  match game.phase {
-    :rolling => "Brake at the marked place. The pink towels are yours, until a rival moves."
-    :braking => "You park at place {game.carts.places[0] + 1}."
-    :weighing(rival) => "{game.sellers[rival].title} counts the customers at each place in reach…"
-    :moving(rival) => describe_move(rival)
-    :selling => "Everyone walks to the nearest cart."
-    :reviewing | :closed => "You sold {game.shares[0].with_noun("cone", "cones")}."
-    :shifting => "The shade and the tide move, and so does the crowd."
-  }
-}
-
-fn describe_move(rival: Int) -> Text {
-  name = game.sellers[rival].title
-  from = game.today.hours[game.hour].start.carts.places[rival]
-  to = game.carts.places[rival]
-  if from == to {
-    return "{name} can't do better, and stays at place {to + 1}."
-  }
-
-  "{name} moves from place {from + 1} to {to + 1}."
 }

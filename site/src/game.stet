@@ -34,11 +34,12 @@ pub live customers = crowd.customers(@people)
 pub live is_last_hour = @hour == hour_count - 1
 pub live is_rolling = @phase == :rolling
 
-// Where a press would park the cart.
-pub live target = @today.carts.stopping_place(@rolling_cart.aim(), @rolling_cart.heading)
+// The boardwalk as a press would leave it, and the player's place there.
+live if_braked = @today.carts.after_braking(@rolling_cart.aim(), @rolling_cart.heading)
+pub live target = @if_braked.places[player]
 
 pub live carts: Carts = match @phase {
-  :rolling => @today.carts.moved(player, @target)
+  :rolling => @if_braked
   :braking => @today.hours[@hour].stages[player]
   :weighing(rival) => @today.hours[@hour].stages[rival - 1]
   :moving(rival) => @today.hours[@hour].stages[rival]

@@ -75,5 +75,33 @@ pub fn Standoff.hindsight(self) -> List<Prospect> {
   found
 }
 
+// The place where the player would have sold the most. It's their own if no other was better.
+pub fn Hour.best(self) -> Prospect {
+  claim result.cones >= @sales[player]
+  claim every place in 0..place_count {
+    if @start.carts.is_free_for(player, place) { @start.play(place).sales[player] <= result.cones }
+  }
+
+  claim result == Prospect { place: @carts().places[player], cones: @sales[player] }
+    or (@start.carts.is_free_for(player, result.place)
+      and result.cones == @start.play(result.place).sales[player])
+
+  var best = Prospect { place: @carts().places[player], cones: @sales[player] }
+  for place in 0..place_count {
+    if not @start.carts.is_free_for(player, place) { continue }
+    cones = @start.play(place).sales[player]
+    if cones > best.cones { best = Prospect { place, cones } }
+  }
+
+  best
+}
+
+// The places that a rival weighed up on its turn.
+pub fn Hour.prospects(self, rival: Int) -> List<Prospect> {
+  require 1 <= rival < @stages.size
+
+  rivals.prospects(@start.customers, @stages[rival - 1], rival, @start.reaches[rival - 1])
+}
+
 // Where the carts stood while they were selling.
 pub fn Hour.carts(self) -> Carts { @stages[@stages.size - 1] }

@@ -19,6 +19,12 @@ test "hindsight counts the rivals' replies, and leaves out their places" {
   expect found[7..=10].map(it => (it.place, it.cones)) == [(7, 3), (8, 1), (9, 1), (11, 1)]
 }
 
+test "the best place is the player's own, unless another sells more" {
+  start = standoff([0, 1, 2, 40], [20, 10], [3])
+  expect start.play(7).best() == Prospect { place: 7, cones: 3 }
+  expect start.play(8).best() == Prospect { place: 0, cones: 3 }
+}
+
 // This is a second telling of the rules, which shares no code with the first. For a tie, it looks
 // at how many people have already come from the same lane.
 fn plain_sales(lanes: [Lane], places: [Int]) -> List<Int> {

@@ -1,6 +1,7 @@
 // The whole beach, as the game has it now.
 import ./boardwalk { player }
 import ./carts
+import ./chalk
 import ./game
 import ./people
 import ./scenery
@@ -21,7 +22,7 @@ pub view Beach() {
     <scenery.Shore weather={@weather}/>
     <scenery.Shadows weather={@weather}/>
     <carts.Planks/>
-    if game.is_rolling { <carts.Target place={game.target}/> }
+    <Markings/>
     for rival in 1..game.sellers.size {
       <carts.Cart
         seller={game.sellers[rival]}
@@ -36,7 +37,38 @@ pub view Beach() {
       is_buying={game.phase == :selling}
       has_cones={game.phase == :reviewing}
     />
+    if game.phase != :shifting {
+      for cart, seller in game.sellers key cart {
+        <chalk.Bubble
+          seller={seller}
+          place={game.carts.places[cart]}
+          cones={game.shares[cart]}
+          is_rolling={game.is_rolling}
+        />
+      }
+    }
+    if game.phase == :reviewing {
+      <chalk.Tiles seller={:you} prospects={game.today.hours[game.hour].start.hindsight()}/>
+    }
   </svg>
+}
+
+view Markings() {
+  match game.phase {
+    :rolling | :braking => {
+      for rival in 1..game.sellers.size {
+        <chalk.Reach seller={game.sellers[rival]} place={game.carts.places[rival]}/>
+      }
+      if game.is_rolling { <carts.Target place={game.target}/> }
+    }
+    :weighing(rival) | :moving(rival) => {
+      <chalk.Tiles
+        seller={game.sellers[rival]}
+        prospects={game.today.hours[game.hour].prospects(rival)}
+      />
+    }
+    else => {}
+  }
 }
 
 view PlayersCart() {

@@ -1,0 +1,50 @@
+// The figures and marks that explain the standoff, which are drawn over the boardwalk.
+import ./beaches { Seller }
+import ./boardwalk { Place, place_count }
+import ./rivals { Prospect }
+import ./stage { boardwalk_top, place_x }
+
+// A line along the places that a rival could move to. Each rival has a track of its own.
+pub view Reach(seller: Seller, place: Place) {
+  live from = place_x(max(place - seller.reach, 0)) - 16
+  live to = place_x(min(place + seller.reach, place_count - 1)) + 16
+  live y = boardwalk_top + 3 + 10 * Int(seller)
+
+  <g class="reach seller-{seller.name}">
+    <line x1={@from} x2={@to} y1={@y} y2={@y}/>
+    <circle cx={@from} cy={@y} r="5"/>
+    <circle cx={@to} cy={@y} r="5"/>
+  </g>
+}
+
+// How many customers a cart has, in a bubble above its place.
+pub view Bubble(seller: Seller, place: Place, cones: Int, is_rolling: Bool) {
+  <g
+    class="bubble seller-{seller.name}"
+    class.gliding={not is_rolling}
+    style.translate="{place_x(place)}px {boardwalk_top - 56}px"
+  >
+    <path d="M -13 -15 h 26 q 9 0 9 9 v 10 q 0 9 -9 9 h -7 l -6 7 l -6 -7 h -7 q -9 0 -9 -9 v -10 q 0 -9 9 -9 z"/>
+    <text y="6">{cones}</text>
+  </g>
+}
+
+// What a cart would sell at each place. The better a place is, the more its tile is filled.
+pub view Tiles(seller: Seller, prospects: List<Prospect>) {
+  live most = prospects.map(prospect => prospect.cones).max() else 0
+
+  <g class="tiles seller-{seller.name}">
+    for prospect in prospects key prospect.place {
+      filled = 33 * prospect.cones / max(@most, 1)
+      <g
+        class="tile"
+        class.best={prospect.cones == @most}
+        transform="translate({place_x(prospect.place)} {boardwalk_top + 44})"
+      >
+        <rect class="slate" x="-21" width="42" height="33" rx="4"/>
+        <rect class="level" x="-21" y={33 - filled} width="42" height={filled} rx="4"/>
+        <text y="24">{prospect.cones}</text>
+      </g>
+    }
+  </g>
+}
