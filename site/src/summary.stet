@@ -1,0 +1,106 @@
+// The figures for the closing chart.
+import ./boardwalk { Place, place_count, player }
+import ./hour { Hour }
+import ./market { Customer, lane_count, walk }
+import ./rivals { Prospect }
+
+// The walks of one hour or of a whole day, in meters. `least` is what `total` would have been if
+// the same number of carts had parked wherever suited the crowd best.
+pub data Walks { trips: Int, total: Int, longest: Int, least: Int }
+
+pub fn Walks.average(self) -> Int { rounded_ratio(@total, @trips) }
+
+pub fn Walks.least_average(self) -> Int { rounded_ratio(@least, @trips) }
+
+fn rounded_ratio(total: Int, count: Int) -> Int {
+  if count == 0 { 0 } else { (2 * total + count) / (2 * count) }
+}
+
+// `heads` counts the people in each lane.
+pub data HourSummary {
+  places: List<Place>,
+  sales: List<Int>,
+  heads: List<Int>,
+  best: Prospect,
+  walks: Walks,
+}
+
+pub fn summarize(hour: Hour) -> HourSummary {
+  customers = hour.start.customers
+  HourSummary {
+    places: hour.carts().places,
+    sales: hour.sales,
+    heads: List.filled_by(lane_count, lane => customers.count(customer => customer.lane == lane)),
+    best: hour.best(),
+    walks: Walks {
+      trips: hour.purchases.size,
+      total: hour.purchases.sum(purchase => purchase.meters),
+      longest: hour.purchases.map(purchase => purchase.meters).max() else 0,
+      least: least_walking(customers, hour.sales.size),
+    },
+  }
+}
+
+pub fn all_walks(hours: [HourSummary]) -> Walks {
+  Walks {
+    trips: hours.sum(hour => hour.walks.trips),
+    total: hours.sum(hour => hour.walks.total),
+    longest: hours.map(hour => hour.walks.longest).max() else 0,
+    least: hours.sum(hour => hour.walks.least),
+  }
+}
+
+// The least that the crowd could walk in all, with this many carts. They're added from left to
+// right, and `least[place]` is the best so far whose rightmost cart is at that place.
+fn least_walking(customers: [Customer], cart_count: Int) -> Int {
+  var least = List.filled_by(place_count, place => customers.sum(it => walk(it.lane, place)))
+  for _ in 1..cart_count {
+    for place in reverse 0..place_count {
+      for previous in 0..place {
+        least[place] = min(least[place], least[previous] - saving(customers, previous, place))
+      }
+    }
+  }
+
+  least.min() else panic("there are no places")
+}
+
+// The walking that's saved by a new cart at `place`, to the right of the one at `previous`.
+fn saving(customers: [Customer], previous: Place, place: Place) -> Int {
+  customers.sum(it => max(walk(it.lane, previous) - walk(it.lane, place), 0))
+}
+
+// A margin is against the best of the rivals.
+pub type Outcome = won(margin: Int) | drew | lost(margin: Int)
+
+pub fn outcome(totals: [Int]) -> Outcome {
+  require totals.size >= 2
+  claim (result is :won(_)) == every rival in 1..totals.size { totals[player] > totals[rival] }
+  claim (result is :lost(_)) == any rival in 1..totals.size { totals[player] < totals[rival] }
+
+  lead = totals[player] - totals[top_rival(totals)]
+  if lead > 0 { :won(lead) } else if lead == 0 { :drew } else { :lost(-lead) }
+}
+
+pub fn top_rival(totals: [Int]) -> Int {
+  require totals.size >= 2
+  claim 1 <= result < totals.size
+  claim every rival in 1..totals.size { totals[rival] <= totals[result] }
+
+  var top = 1
+  for rival in 2..totals.size {
+    if totals[rival] > totals[top] { top = rival }
+  }
+
+  top
+}
+
+pub fn perfect_hours(hours: [HourSummary]) -> Int {
+  hours.count(hour => hour.sales[player] == hour.best.cones)
+}
+
+// The player's sales as a percentage of what each hour's best place would have sold, rounded down.
+pub fn percent_of_best(hours: [HourSummary]) -> Int {
+  possible = hours.sum(hour => hour.best.cones)
+  if possible == 0 { 100 } else { 100 * hours.sum(hour => hour.sales[player]) / possible }
+}
