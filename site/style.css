@@ -27,6 +27,19 @@ main {
 main > header { display: flex; flex-wrap: wrap; gap: 0.25rem 1.5rem; align-items: center; }
 h1 { margin: 0 auto 0 0; color: var(--primary-text); font-size: clamp(1.1rem, 5vw, 1.6rem); font-weight: 800; }
 
+.pitch { margin: 0; font-size: 1rem; }
+.tools { display: flex; }
+.scoop { display: inline-block; flex: none; width: 0.7em; height: 0.7em; border-radius: 50%; background: var(--seller); }
+
+@media (width < 1200px) {
+  .pitch { order: 1; width: 100%; }
+}
+
+@media (width < 860px) {
+  main > header { column-gap: 0; }
+  .conditions { order: 1; width: 100%; }
+}
+
 .conditions { display: flex; gap: 0.75rem; align-items: center; margin: 0; font-size: 1rem; }
 .conditions strong { min-width: 3.2em; font: 800 1.2rem var(--font-heading); }
 .weather { min-width: 11.5em; }

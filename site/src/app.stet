@@ -1,5 +1,9 @@
+import icons { Icon }
+import widgets/dialog
+import widgets/tooltips
 import ./dock
 import ./game
+import ./menu
 import ./picture
 import ./weather { clock, hour_count }
 
@@ -7,17 +11,27 @@ view Page() {
   <main on.keydown={press_key(event)}>
     <header>
       <h1>"The Ice Cream Standoff"</h1>
-      <Conditions/>
+      if game.is_playing { <Conditions/> }
+      if game.phase == :choosing {
+        <p class="pitch">
+          "Everyone walks to the nearest cart. Brake at the best spot, and then your rivals move."
+        </p>
+      }
+      <Tools/>
     </header>
     <div class="stage"><picture.Beach/></div>
-    <dock.Dock/>
+    if game.is_playing { <dock.Dock/> } else { <menu.Menu/> }
+    <dialog.ConfirmDialog/>
+    <tooltips.Tooltips/>
   </main>
 }
 
 fn press_key(event: KeyEvent) {
   // A key that's held down would otherwise run through the whole day.
   if event.repeat and event.key is " " | "Enter" { return event.prevent_default() }
-  if event.key != " " { return }
+
+  // During play, Space is the big button wherever the focus is.
+  if event.key != " " or not game.is_playing { return }
   event.prevent_default()
   game.press()
 }
@@ -30,4 +44,33 @@ view Conditions() {
     </span>
     <span class="weather">{game.today.weather(F64(game.hour)).describe()}</span>
   </p>
+}
+
+view Tools() {
+  <div class="tools">
+    if game.phase != :choosing {
+      <button
+        class="ghost icon"
+        aria-label="Choose a beach"
+        data-tip="Choose a beach"
+        on.click={await leave()}
+      >
+        <Icon name={icons.map}/>
+      </button>
+    }
+  </div>
+}
+
+fn leave() {
+  if game.is_playing and not game.today.hours.is_empty() {
+    is_sure = await dialog.confirm(
+      "Leave before closing?",
+      detail: "Today's sales will be lost.",
+      accept: "Leave",
+      decline: "Keep selling",
+    )
+    if not is_sure { return }
+  }
+
+  game.visit(game.today.beach, game.today.number)
 }

@@ -5,13 +5,16 @@ import ./hour { Hour }
 
 pub fn current() -> Text {
   match game.phase {
+    :choosing => ""
+    :shifting if game.hour == 0 =>
+      "It's day {game.today.number} at {game.today.beach.title}. Here we go!"
+    :shifting => "The shade and the tide move, and so does the crowd."
     :rolling => advice(game.hour)
     :braking => "You park at place {game.carts.places[player] + 1}."
     :weighing(rival) => "{game.sellers[rival].title} counts the customers at each place in reach…"
     :moving(rival) => describe_move(game.today.hours[game.hour], rival)
     :selling => "Everyone walks to the nearest cart."
     :reviewing | :closed => review(game.today.hours[game.hour])
-    :shifting => "The shade and the tide move, and so does the crowd."
   }
 }
 

@@ -1,27 +1,30 @@
 // The state of play. The rules settle a whole hour as soon as the player brakes, and the phases
 // then show it a move at a time.
+import ./beaches { Beach }
 import ./boardwalk { Carts, player }
 import ./crowd
-import ./day { Day }
+import ./day { Day, DayNumber }
+import ./links
 import ./market
 import ./roll { Roll }
+import ./settings
 import ./weather { hour_count }
 
-const places_a_second = 4.0
 const shift_ms = 1300.0
 
 pub type Phase =
+  | choosing
+  | shifting
   | rolling
   | braking
   | weighing(rival: Int)
   | moving(rival: Int)
   | selling
   | reviewing
-  | shifting
   | closed
 
-pub var today = Day(:cove, 3)
-pub var phase = Phase.rolling
+pub var today = links.opening_day()
+pub var phase = Phase.choosing
 pub var rolling_cart = Roll.from(0)
 
 // This is the hour that's shown, and `time` catches up with it while the tide and the shadows move.
@@ -32,14 +35,17 @@ pub live sellers = @today.beach.sellers()
 pub live people = @today.crowds[@hour]
 pub live customers = crowd.customers(@people)
 pub live is_last_hour = @hour == hour_count - 1
-pub live is_rolling = @phase == :rolling
+pub live is_playing = @phase is not :choosing | :closed
+
+// The cart also rolls while a beach is being chosen, to show how the game goes.
+pub live is_rolling = @phase is :choosing | :rolling
 
 // The boardwalk as a press would leave it, and the player's place there.
 live if_braked = @today.carts.after_braking(@rolling_cart.aim(), @rolling_cart.heading)
 pub live target = @if_braked.places[player]
 
 pub live carts: Carts = match @phase {
-  :rolling => @if_braked
+  :choosing | :rolling => @if_braked
   :braking => @today.hours[@hour].stages[player]
   :weighing(rival) => @today.hours[@hour].stages[rival - 1]
   :moving(rival) => @today.hours[@hour].stages[rival]
@@ -55,20 +61,31 @@ pub live totals = day.totals(
   @sellers.size,
 )
 
+// Puts aside whatever was going on, and shows this day's morning.
+pub fn visit(beach: Beach, number: DayNumber) {
+  show_replies.stop()
+  sell.stop()
+  start_hour.stop()
+  (@today, @phase, @hour, @time) = (Day(beach, number), :choosing, 0, 0.0)
+}
+
+pub fn start() { start_hour(0) }
+
 // The game has one button, and this is what it does.
 pub fn press() {
   match @phase {
     :rolling => brake()
     :weighing(_) | :moving(_) => skip_replies()
-    :reviewing => if @is_last_hour { @phase = :closed } else { start_next_hour() }
+    :reviewing => if @is_last_hour { @phase = :closed } else { start_hour(@hour + 1) }
 
     // These soon pass, and they keep a double press from doing two things.
-    :braking | :selling | :shifting | :closed => return
+    :braking | :selling | :shifting => return
+    :choosing | :closed => return
   }
 }
 
 pub fn brake() {
-  if @is_rolling and @today.park(@target) { show_replies() }
+  if @phase == :rolling and @today.park(@target) { show_replies() }
 }
 
 task keep_rolling {
@@ -79,7 +96,7 @@ task keep_rolling {
     now = await Window.next_frame()
 
     // A hidden tab gets no frames, so a long gap counts as a short one.
-    @rolling_cart.advance(places_a_second * min(now - last_frame, 100.0) / 1000.0)
+    @rolling_cart.advance(settings.pace.places_a_second * min(now - last_frame, 100.0) / 1000.0)
     last_frame = now
   }
 }
@@ -112,16 +129,16 @@ action sell() {
   @phase = :reviewing
 }
 
-action start_next_hour() {
+action start_hour(next: Int) {
   restart if running
 
-  @phase = :shifting
-  @hour += 1
+  (@phase, @hour) = (:shifting, next)
   @rolling_cart = Roll.from(@today.carts.places[player])
-  started = await Window.next_frame()
-  while @time < F64(@hour) {
-    now = await Window.next_frame()
-    @time = F64(@hour - 1) + min((now - started) / shift_ms, 1.0)
+  (from, started) = (@time, await Window.next_frame())
+  var done = 0.0
+  while done < 1.0 {
+    done = min((await Window.next_frame() - started) / shift_ms, 1.0)
+    @time = from + (F64(next) - from) * done
   }
 
   @phase = :rolling

@@ -8,6 +8,9 @@
 /* The player's towels are the dark ones, which shows even to someone who can't tell the hues apart. */
 .towel.seller-you { fill: var(--seller); }
 
+/* A tint of orange would be lost against the sand. */
+.towel.seller-zippy { fill: #ffb81f; }
+
 .person { transition: translate 1.2s ease-in-out; }
 .towel, .person { animation: arrive 1s backwards; }
 

@@ -55,7 +55,7 @@ pub view Beach() {
 
 view Markings() {
   match game.phase {
-    :rolling | :braking => {
+    :choosing | :rolling | :braking => {
       for rival in 1..game.sellers.size {
         <chalk.Reach seller={game.sellers[rival]} place={game.carts.places[rival]}/>
       }

@@ -2,9 +2,11 @@
 import test_tabs { BrowserTab, becomes_true, css, open_tab }
 
 // Opens a game in which the cart is already rolling.
-pub fn start_game() -> BrowserTab {
-  tab = open_tab("/")
+pub fn start_game(address: Str = "/?day=3") -> BrowserTab {
+  tab = open_tab(address)
   tab.set_frame_rate(10)
+  tab.click("Start the day")
+  await_button(tab, "Brake!")
   tab
 }
 

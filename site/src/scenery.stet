@@ -22,7 +22,7 @@ pub view Sky(weather: Weather) {
   <rect fill="url(#dusk-sky)" opacity={@dusk} width={stage.width} height={boardwalk_top}/>
   <g
     class="sun"
-    transform="translate({560.0 + 140.0 * @from_midday} {26.0 + 3.0 * @from_midday * @from_midday})"
+    transform="translate({590.0 + 115.0 * @from_midday} {26.0 + 3.0 * @from_midday * @from_midday})"
   >
     <circle class="glow" r={28.0 + 5.0 * weather.heat()}/>
     <circle r="19"/>

@@ -1,0 +1,14 @@
+// A link names a beach and a day, so that a friend can play the same crowd.
+import router
+import ./beaches { Beach }
+import ./day { Day, DayNumber, last_day_number }
+
+// Whatever the address leaves out or gets wrong is chosen as it would be without one.
+pub fn opening_day() -> Day {
+  beach = Beach.from_name(router.query("beach") else "") else Beach.cove
+  Day(beach, linked_number() else any_number())
+}
+
+fn linked_number() -> DayNumber? { DayNumber.of(try (try router.query("day")).to_int()) }
+
+pub fn any_number() -> DayNumber { 1 + Random.below(last_day_number) }

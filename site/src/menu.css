@@ -1,0 +1,32 @@
+.menu { display: grid; grid-template-columns: 1fr auto auto; gap: 0.75rem 1.25rem; align-items: center; min-height: 5.5rem; }
+.beaches { display: grid; grid-template-columns: repeat(3, 1fr); gap: 0.5rem; }
+
+.beach {
+  display: grid;
+  grid-template-columns: 1fr;
+  gap: 0.1rem;
+  align-content: start;
+  padding: 0.5rem 0.75rem;
+  border: 2px solid var(--border);
+  border-radius: 12px;
+  background: var(--card);
+  text-align: start;
+  white-space: normal;
+}
+
+.beach[aria-pressed="true"] { border-color: var(--primary); background: color-mix(in srgb, var(--primary) 8%, var(--card)); }
+.beach strong { display: flex; gap: 3px; align-items: center; font-size: 1rem; }
+.beach .scoop:first-of-type { margin-inline-start: auto; }
+.beach small { color: var(--muted-foreground); font-size: 0.8rem; line-height: 1.25; }
+
+.pace { display: grid; gap: 0.25rem; justify-items: center; }
+.pace span { color: var(--muted-foreground); font-size: 0.8rem; }
+
+@media (width < 1100px) {
+  .menu { grid-template-columns: 1fr 1fr; }
+  .beaches { grid-column: 1 / -1; }
+}
+
+@media (width < 640px) {
+  .menu, .beaches { grid-template-columns: minmax(0, 1fr); }
+}
