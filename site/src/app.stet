@@ -1,6 +1,7 @@
 import icons { Icon }
 import widgets/dialog
 import widgets/tooltips
+import ./closing
 import ./dock
 import ./game
 import ./menu
@@ -19,8 +20,12 @@ view Page() {
       }
       <Tools/>
     </header>
-    <div class="stage"><picture.Beach/></div>
-    if game.is_playing { <dock.Dock/> } else { <menu.Menu/> }
+    if game.phase == :closed {
+      <closing.Closing/>
+    } else {
+      <div class="stage"><picture.Beach/></div>
+      if game.is_playing { <dock.Dock/> } else { <menu.Menu/> }
+    }
     <dialog.ConfirmDialog/>
     <tooltips.Tooltips/>
   </main>

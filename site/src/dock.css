@@ -6,27 +6,10 @@
   min-height: 5.5rem;
 }
 
-.scores { display: flex; gap: 0.5rem; margin: 0; padding: 0; list-style: none; }
-
-.scores li {
-  display: grid;
-  flex: 1;
-  padding: 0.45rem 0.8rem 0.35rem;
-  min-width: 5.5rem;
-  border-top: 5px solid var(--seller);
-  border-radius: 10px;
-  background: color-mix(in srgb, var(--seller) 12%, var(--card));
-  white-space: nowrap;
-}
-
-.name { font-size: 0.85rem; font-weight: 600; }
-.total { font: 800 1.7rem/1.15 var(--font-heading); font-variant-numeric: tabular-nums; }
 .commentary { margin: 0; font-size: 1.05rem; line-height: 1.4; text-wrap: pretty; }
 
 @media (width < 860px) {
   .dock { grid-template-columns: minmax(0, 1fr); }
-  .scores li { min-width: 0; padding-inline: 0.45rem; }
-  .name { font-size: 0.75rem; }
 
   /* The room is kept, so that the button stays under the thumb whatever is said. */
   .commentary { min-height: 4lh; }

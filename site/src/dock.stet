@@ -1,10 +1,11 @@
 // The controls under the beach: the score, a line about what's happening, and the one button.
 import ./commentary
 import ./game { Phase }
+import ./scores
 
 pub view Dock() {
   <section class="dock" aria-label="Controls">
-    <Scores/>
+    <scores.Scores/>
     <p class="commentary" role="status">{commentary.current()}</p>
 
     // A click only comes when the mouse is let go, which is late for a brake. So a pointer acts as
@@ -30,15 +31,4 @@ table button_label(phase: Phase, is_last_hour: Bool) -> Str {
   :shifting                  | _     => "Get ready…"
   _                          | false => "Next hour"
   _                          | true  => "Close up"
-}
-
-view Scores() {
-  <ul class="scores" aria-label="Cones sold">
-    for cart, seller in game.sellers key cart {
-      <li class="seller-{seller.name}">
-        <span class="name">{seller.title}</span>
-        <strong class="total">{game.totals[cart]}</strong>
-      </li>
-    }
-  </ul>
 }

@@ -1,5 +1,5 @@
 // Steps and readings that the page tests share.
-import test_tabs { BrowserTab, becomes_true, css, open_tab }
+import test_tabs { BrowserTab, becomes_true, css, open_tab, wait }
 
 // Opens a game in which the cart is already rolling.
 pub fn start_game(address: Str = "/?day=3") -> BrowserTab {
@@ -44,6 +44,24 @@ pub fn roll_to(tab: BrowserTab, place: Int) {
 
 pub fn await_button(tab: BrowserTab, label: Str) {
   expect becomes_true(15s, () => tab.texts(css("#press")) == [label])
+}
+
+// Plays from a rolling cart to the end of the hour.
+pub fn play_hour(tab: BrowserTab, place: Int) {
+  await_button(tab, "Brake!")
+  roll_to(tab, place)
+  tab.press("space")
+  await_button(tab, "Skip ahead")
+  tab.press("space")
+  wait(1500ms)
+}
+
+// Parks at these places in turn, and closes up.
+pub fn play_day(tab: BrowserTab, places: [Int]) {
+  for place in places {
+    play_hour(tab, place)
+    tab.press("space")
+  }
 }
 
 pub fn commentary(tab: BrowserTab) -> Text { tab.texts(css(".commentary")).join("") }

@@ -1,0 +1,28 @@
+.closing { display: grid; grid-template-columns: minmax(0, 1fr); gap: 1rem; }
+
+header, footer { display: flex; flex-wrap: wrap; gap: 0.75rem 2rem; align-items: center; justify-content: space-between; }
+
+/* The striped edge is a shop's awning. */
+header {
+  padding: 2.75rem 1.25rem 1.1rem;
+  border: 1px solid var(--border);
+  border-radius: var(--radius);
+  background:
+    radial-gradient(circle at 20px 0, #e02f73 19.5px, transparent 20.5px) 0 12px / 80px 21px repeat-x,
+    radial-gradient(circle at 60px 0, #ffe3ec 19.5px, transparent 20.5px) 0 12px / 80px 21px repeat-x,
+    linear-gradient(90deg, #e02f73 50%, #ffe3ec 50%) 0 0 / 80px 12px repeat-x,
+    var(--card);
+}
+
+hgroup { outline: none; }
+hgroup p { margin: 0; color: var(--muted-foreground); }
+h2 { margin: 0; font-size: clamp(1.4rem, 5vw, 2.1rem); font-weight: 800; }
+
+.panels { display: grid; grid-template-columns: repeat(auto-fit, minmax(min(100%, 17.5rem), 1fr)); gap: 0.75rem; }
+.moral { flex: 1 1 22rem; margin: 0; font-size: 1.05rem; }
+footer button { min-height: 2.75rem; }
+
+@media (width < 640px) {
+  header { padding-inline: 0.75rem; }
+  footer .row, footer button { flex-grow: 1; }
+}

@@ -1,0 +1,58 @@
+// The screen at the end of the day.
+import ./chart
+import ./day { DayNumber }
+import ./game
+import ./links
+import ./scores
+import ./summary { Walks }
+
+pub view Closing() {
+  live hours = game.today.hours.map(summary.summarize)
+
+  <article class="closing">
+    <header>
+      // The focus starts here, so that one more press of Space doesn't dismiss the chart.
+      <hgroup tabindex="-1" autofocus>
+        <p>"Closing time at {game.today.beach.title}, day {game.today.number}"</p>
+        <h2>{headline()}</h2>
+      </hgroup>
+      <scores.Scores/>
+    </header>
+    <div class="panels">
+      <chart.Sales hours={@hours} sellers={game.sellers}/>
+      <chart.Positions hours={@hours} sellers={game.sellers}/>
+      <chart.Walks hours={@hours}/>
+    </div>
+    <footer>
+      <p class="moral">{moral(summary.all_walks(@hours))}</p>
+      <div class="row">
+        <button on.click={play(game.today.number)}>"Replay this day"</button>
+        <button class="primary" on.click={play(links.any_number())}>"Play a new day"</button>
+      </div>
+    </footer>
+  </article>
+}
+
+fn play(number: DayNumber) {
+  game.visit(game.today.beach, number)
+  game.start()
+}
+
+fn headline() -> Text {
+  rival = game.sellers[summary.top_rival(game.totals)].title
+  match summary.outcome(game.totals) {
+    :won(margin) => "You win by {margin.with_noun("cone", "cones")}!"
+    :drew => "It's a dead heat with {rival}."
+    :lost(margin) => "{rival} beats you by {margin.with_noun("cone", "cones")}."
+  }
+}
+
+fn moral(walks: Walks) -> Text {
+  "The crowd walked {kilometers(walks.total)} km to the carts, or {walks.average()} meters a cone. "
+    + "Carts that parked to suit the crowd could have cut that to {kilometers(walks.least)} km."
+}
+
+fn kilometers(meters: Int) -> Text {
+  tenths = (meters + 50) / 100
+  "{tenths / 10}.{tenths % 10}"
+}

@@ -1,0 +1,84 @@
+import test_tabs { BrowserTab, css }
+import ./playing { await_button, commentary, play_day, scores, start_game }
+
+with test_tabs
+
+// The figures for this day were worked out from its crowds by a separate program, which tries every
+// place and every reply.
+fn losing_day() -> BrowserTab {
+  tab = start_game("/?beach=spit&day=3")
+  play_day(tab, [1, 12, 16, 16, 12, 16, 11, 12])
+  tab
+}
+
+fn number(tab: BrowserTab, selector: Str, attribute: Str) -> F64 {
+  tab.attribute(css(selector), attribute)?.to_float() else panic("{selector} has no {attribute}")
+}
+
+// Reads a place off the axis, which has place 1 at 58 and place 24 at 388.
+fn place_at(x: F64) -> Int {
+  (1.0 + (x - 58.0) * 23.0 / 330.0).round().to_int_clamped(0, 99)
+}
+
+// The rows are 40 units high.
+fn places_marked(tab: BrowserTab, selector: Str) -> List<Int> {
+  List.filled_by(8, hour => place_at(number(tab, "{selector}[cy='{40 * hour + 20}']", "cx")))
+}
+
+fn expect_sales(tab: BrowserTab) {
+  // The last hour's 2 cones are too narrow for a label.
+  expect tab.texts(css(".sold.seller-you text")) == ["17", "8", "42", "55", "6", "39", "37"]
+  expect tab.texts(css(".sold.seller-captain text"))
+    == ["25", "34", "31", "25", "26", "36", "34", "20"]
+
+  // At 2 pm Nonna's 64 follow the player's 6, and a cone is 3.3 units wide.
+  expect number(tab, ".sold.seller-nonna rect[y='168']", "x") == 77.8
+  expect number(tab, ".sold.seller-nonna rect[y='168']", "width") == 211.2
+}
+
+fn expect_positions(tab: BrowserTab) {
+  expect places_marked(tab, ".parked.seller-you") == [1, 12, 16, 16, 12, 16, 11, 12]
+  expect places_marked(tab, ".parked.seller-nonna") == [11, 11, 13, 11, 13, 15, 13, 11]
+  expect places_marked(tab, ".parked.seller-captain") == [16, 14, 12, 10, 10, 12, 14, 14]
+  expect places_marked(tab, "circle.best") == [1, 8, 16, 16, 14, 16, 11, 10]
+  trail = tab.attribute(css(".trail.seller-captain"), "points") else ""
+  expect trail.starts_with("273.2,20 244.5,60 215.8,100 ")
+
+  // At 10 am there were 4 people in the first lane, and 2 in the second.
+  expect tab.count(css(".heads[d^='M58 38v-16M65.2 38v-8']")) == 1
+}
+
+fn expect_walks(tab: BrowserTab) {
+  expect tab.texts(css(".walk text")) == ["43", "66", "64", "71", "110", "91", "91", "110"]
+
+  // At 2 pm the average was 110 m, the least 25 m and the longest 220 m. A meter is 1.1 units.
+  row = ".walk[transform='translate(0 180)']"
+  expect number(tab, "{row} .average", "width") == 121.0
+  expect number(tab, "{row} .least", "width") == 27.5
+  expect tab.attribute(css("{row} .longest"), "d") == "M58 0H300m0 -5v10"
+  expect tab.texts(css(".moral")) == [
+    "The crowd walked 51.6 km to the carts, or 82 meters a cone. "
+      + "Carts that parked to suit the crowd could have cut that to 18.3 km.",
+  ]
+}
+
+test "the closing chart shows the day's sales, positions and walks" {
+  set_time_limit(120s)
+  tab = losing_day()
+  expect tab.texts(css("h2")) == ["Captain Cone beats you by 25 cones."]
+  expect scores(tab) == ["206", "195", "231"]
+  expect_sales(tab)
+  expect_positions(tab)
+  expect_walks(tab)
+}
+
+test "the chart outlasts a stray press of Space, and the day can then be played again" {
+  set_time_limit(120s)
+  tab = losing_day()
+  tab.press("space")
+  tab.click("Replay this day")
+  expect commentary(tab) == "It's day 3 at Pine Spit. Here we go!"
+  await_button(tab, "Brake!")
+  expect scores(tab) == ["0", "0", "0"] and tab.is_visible("10 am")
+  expect tab.count(css(".person")) == 56 and tab.is_focused("Brake!")
+}

@@ -1,0 +1,21 @@
+.scores { display: flex; gap: 0.5rem; margin: 0; padding: 0; list-style: none; }
+
+.scores li {
+  display: grid;
+  flex: 1 1 auto;
+  padding: 0.45rem 0.8rem 0.35rem;
+  min-width: 5.5rem;
+  border-top: 5px solid var(--seller);
+  border-radius: 10px;
+  background: color-mix(in srgb, var(--seller) 12%, var(--card));
+  white-space: nowrap;
+}
+
+.name { font-size: 0.85rem; font-weight: 600; }
+.total { font: 800 1.7rem/1.15 var(--font-heading); font-variant-numeric: tabular-nums; }
+
+@media (width < 860px) {
+  .scores { width: 100%; }
+  .scores li { min-width: 0; padding-inline: 0.45rem; }
+  .name { font-size: 0.75rem; }
+}
