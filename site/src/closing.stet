@@ -2,6 +2,7 @@
 import ./chart
 import ./day { DayNumber }
 import ./game
+import ./ledger
 import ./links
 import ./scores
 import ./summary { Walks }
@@ -30,6 +31,10 @@ pub view Closing() {
         <button class="primary" on.click={play(links.any_number())}>"Play a new day"</button>
       </div>
     </footer>
+    <details>
+      <summary>"The figures, hour by hour"</summary>
+      <ledger.Ledger hours={@hours} sellers={game.sellers}/>
+    </details>
   </article>
 }
 

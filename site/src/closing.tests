@@ -62,6 +62,16 @@ fn expect_walks(tab: BrowserTab) {
   ]
 }
 
+fn expect_table(tab: BrowserTab) {
+  tab.click(css("summary"))
+  rows = tab.texts(css("tbody tr:has(td + td)"))
+  expect rows.size == 8
+  expect rows[1]
+    == "11 am 8 at place 12 30 at place 11 34 at place 14 29 at place 8 66 m 29 m 200 m"
+  expect rows[7]
+    == "5 pm 2 at place 12 38 at place 11 20 at place 14 40 at place 10 110 m 33 m 200 m"
+}
+
 test "the closing chart shows the day's sales, positions and walks" {
   set_time_limit(120s)
   tab = losing_day()
@@ -70,6 +80,7 @@ test "the closing chart shows the day's sales, positions and walks" {
   expect_sales(tab)
   expect_positions(tab)
   expect_walks(tab)
+  expect_table(tab)
 }
 
 test "the chart outlasts a stray press of Space, and the day can then be played again" {
