@@ -24,8 +24,8 @@ pub data Layout {
 }
 
 pub table Beach | title: Str    | blurb: Str {
-  cove          | "Gull Cove"   | "One rival, one hotel, and flats that flood."
-  spit          | "Pine Spit"   | "Two rivals, and a sandbar in the middle."
+  cove          | "Gull Cove"   | "One rival, and flats that flood."
+  spit          | "Pine Spit"   | "Two rivals, and a sandbar."
   riviera       | "The Riviera" | "Three rivals, and nowhere to hide."
 }
 

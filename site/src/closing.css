@@ -18,6 +18,11 @@ hgroup { outline: none; }
 hgroup p { margin: 0; color: var(--muted-foreground); }
 h2 { margin: 0; font-size: clamp(1.4rem, 5vw, 2.1rem); font-weight: 800; }
 
+.goals { display: flex; flex-wrap: wrap; gap: 0.3rem 1.75rem; width: 100%; margin: 0; padding: 0; list-style: none; }
+.goals li { display: flex; gap: 0.4rem; align-items: center; color: var(--muted-foreground); font-size: 1rem; }
+.goals .met { color: var(--foreground); font-weight: 600; }
+.goals .star { font-size: 1.5rem; }
+
 .panels { display: grid; grid-template-columns: repeat(auto-fit, minmax(min(100%, 17.5rem), 1fr)); gap: 0.75rem; }
 .moral { flex: 1 1 22rem; margin: 0; font-size: 1.05rem; }
 footer button { min-height: 2.75rem; }

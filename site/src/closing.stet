@@ -1,4 +1,5 @@
 // The screen at the end of the day.
+import icons { Icon }
 import ./chart
 import ./day { DayNumber }
 import ./game
@@ -8,8 +9,6 @@ import ./scores
 import ./summary { Walks }
 
 pub view Closing() {
-  live hours = game.today.hours.map(summary.summarize)
-
   <article class="closing">
     <header>
       // The focus starts here, so that one more press of Space doesn't dismiss the chart.
@@ -18,14 +17,15 @@ pub view Closing() {
         <h2>{headline()}</h2>
       </hgroup>
       <scores.Scores/>
+      <Goals/>
     </header>
     <div class="panels">
-      <chart.Sales hours={@hours} sellers={game.sellers}/>
-      <chart.Positions hours={@hours} sellers={game.sellers}/>
-      <chart.Walks hours={@hours}/>
+      <chart.Sales hours={game.summaries} sellers={game.sellers}/>
+      <chart.Positions hours={game.summaries} sellers={game.sellers}/>
+      <chart.Walks hours={game.summaries}/>
     </div>
     <footer>
-      <p class="moral">{moral(summary.all_walks(@hours))}</p>
+      <p class="moral">{moral(summary.all_walks(game.summaries))}</p>
       <div class="row">
         <button on.click={play(game.today.number)}>"Replay this day"</button>
         <button class="primary" on.click={play(links.any_number())}>"Play a new day"</button>
@@ -33,7 +33,7 @@ pub view Closing() {
     </footer>
     <details>
       <summary>"The figures, hour by hour"</summary>
-      <ledger.Ledger hours={@hours} sellers={game.sellers}/>
+      <ledger.Ledger hours={game.summaries} sellers={game.sellers}/>
     </details>
   </article>
 }
@@ -50,6 +50,24 @@ fn headline() -> Text {
     :drew => "It's a dead heat with {rival}."
     :lost(margin) => "{rival} beats you by {margin.with_noun("cone", "cones")}."
   }
+}
+
+view Goals() {
+  <ul class="goals" aria-label="Stars">
+    for goal in game.goals {
+      <li class.met={goal.is_met}>
+        <span
+          class="star"
+          class.earned={goal.is_met}
+          role="img"
+          aria-label={if goal.is_met { "Earned" } else { "Missed" }}
+        >
+          <Icon name={icons.star}/>
+        </span>
+        <span>"{goal.title} " <small>"({goal.progress})"</small></span>
+      </li>
+    }
+  </ul>
 }
 
 fn moral(walks: Walks) -> Text {

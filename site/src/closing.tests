@@ -77,6 +77,8 @@ test "the closing chart shows the day's sales, positions and walks" {
   tab = losing_day()
   expect tab.texts(css("h2")) == ["Captain Cone beats you by 25 cones."]
   expect scores(tab) == ["206", "195", "231"]
+  expect tab.texts(css(".goals small")) == ["(206 to 231)", "(62%)", "(5 of 8)"]
+  expect tab.texts(css(".goals .met")) == ["Park perfectly 4 times (5 of 8)"]
   expect_sales(tab)
   expect_positions(tab)
   expect_walks(tab)
@@ -92,4 +94,19 @@ test "the chart outlasts a stray press of Space, and the day can then be played 
   await_button(tab, "Brake!")
   expect scores(tab) == ["0", "0", "0"] and tab.is_visible("10 am")
   expect tab.count(css(".person")) == 56 and tab.is_focused("Brake!")
+}
+
+test "a perfect day earns three stars, which outlast a worse day and a reload" {
+  set_time_limit(120s)
+  tab = start_game("/?beach=spit&day=3")
+  play_day(tab, [1, 8, 13, 13, 15, 15, 19, 19])
+  expect tab.texts(css("h2")) == ["You win by 237 cones!"] and tab.count(css(".earned")) == 3
+  tab.click("Play a new day")
+  expect commentary(tab).ends_with("at Pine Spit. Here we go!")
+  expect not commentary(tab).starts_with("It's day 3 ")
+
+  _ = losing_day()
+  tab.reload()
+  expect tab.texts(css(".record")) == ["", "Best: 388 cones", ""]
+  expect tab.count(css("[aria-pressed=true] .earned")) == 3 and tab.count(css(".earned")) == 3
 }

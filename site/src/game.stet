@@ -6,8 +6,11 @@ import ./crowd
 import ./day { Day, DayNumber }
 import ./links
 import ./market
+import ./records
 import ./roll { Roll }
 import ./settings
+import ./stars { Record }
+import ./summary
 import ./weather { hour_count }
 
 const shift_ms = 1300.0
@@ -61,6 +64,10 @@ pub live totals = day.totals(
   @sellers.size,
 )
 
+// These are only worked out at closing, since they replay every hour from every place.
+pub live summaries = if @phase == :closed { @today.hours.map(summary.summarize) } else { [] }
+pub live goals = stars.goals(@summaries, @totals)
+
 // Puts aside whatever was going on, and shows this day's morning.
 pub fn visit(beach: Beach, number: DayNumber) {
   show_replies.stop()
@@ -76,7 +83,7 @@ pub fn press() {
   match @phase {
     :rolling => brake()
     :weighing(_) | :moving(_) => skip_replies()
-    :reviewing => if @is_last_hour { @phase = :closed } else { start_hour(@hour + 1) }
+    :reviewing => if @is_last_hour { close() } else { start_hour(@hour + 1) }
 
     // These soon pass, and they keep a double press from doing two things.
     :braking | :selling | :shifting => return
@@ -86,6 +93,12 @@ pub fn press() {
 
 pub fn brake() {
   if @phase == :rolling and @today.park(@target) { show_replies() }
+}
+
+fn close() {
+  @phase = :closed
+  earned = @goals.count(goal => goal.is_met)
+  records.add(@today.beach, Record { stars: earned, cones: @totals[player] })
 }
 
 task keep_rolling {

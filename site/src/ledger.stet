@@ -1,6 +1,6 @@
 // The closing chart's figures as a table, for anyone who can't see it or wants them exactly.
-import extra/data_table
 import fields
+import extra/data_table
 import ./beaches { Seller }
 import ./summary { HourSummary }
 import ./weather { clock }

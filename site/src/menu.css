@@ -19,6 +19,9 @@
 .beach .scoop:first-of-type { margin-inline-start: auto; }
 .beach small { color: var(--muted-foreground); font-size: 0.8rem; line-height: 1.25; }
 
+.record, .record > span { display: flex; align-items: center; }
+.record { gap: 0.4rem; margin-top: 0.1rem; }
+
 .pace { display: grid; gap: 0.25rem; justify-items: center; }
 .pace span { color: var(--muted-foreground); font-size: 0.8rem; }
 

@@ -1,7 +1,10 @@
 // What's under the beach before a day begins.
+import icons { Icon }
 import ./beaches { Beach }
 import ./game
+import ./records
 import ./settings { Pace }
+import ./stars { Record }
 
 pub view Menu() {
   <section class="menu" aria-label="New day">
@@ -34,5 +37,19 @@ view BeachCard(beach: Beach) {
       for seller in beach.sellers()[1..] { <i class="scoop seller-{seller.name}"></i> }
     </strong>
     <small>{beach.blurb}</small>
+    <Best record={records.best_on(beach)}/>
   </button>
+}
+
+view Best(record: Record?) {
+  live earned = record?.stars else 0
+
+  <small class="record">
+    <span role="img" aria-label="{@earned} of {stars.most} stars">
+      for star in 0..stars.most {
+        <span class="star" class.earned={star < @earned}><Icon name={icons.star}/></span>
+      }
+    </span>
+    if record is some(best) { "Best: {best.cones.with_noun("cone", "cones")}" }
+  </small>
 }
