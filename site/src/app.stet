@@ -1,5 +1,6 @@
 import icons { Icon }
 import widgets/dialog
+import widgets/toasts
 import widgets/tooltips
 import ./closing
 import ./dock
@@ -27,6 +28,7 @@ view Page() {
       if game.is_playing { <dock.Dock/> } else { <menu.Menu/> }
     }
     <dialog.ConfirmDialog/>
+    <toasts.ToastList/>
     <tooltips.Tooltips/>
   </main>
 }

@@ -1,5 +1,7 @@
 // The screen at the end of the day.
 import icons { Icon }
+import widgets/toasts
+import ./boardwalk { player }
 import ./chart
 import ./day { DayNumber }
 import ./game
@@ -27,6 +29,7 @@ pub view Closing() {
     <footer>
       <p class="moral">{moral(summary.all_walks(game.summaries))}</p>
       <div class="row">
+        <button on.click={await copy_challenge()}>"Challenge a friend"</button>
         <button on.click={play(game.today.number)}>"Replay this day"</button>
         <button class="primary" on.click={play(links.any_number())}>"Play a new day"</button>
       </div>
@@ -41,6 +44,18 @@ pub view Closing() {
 fn play(number: DayNumber) {
   game.visit(game.today.beach, number)
   game.start()
+}
+
+fn copy_challenge() {
+  address = links.address_of(game.today)
+  sold = game.totals[player].with_noun("cone", "cones")
+  if await Clipboard.write(
+    "I sold {sold} at {game.today.beach.title}. Can you beat that? {address}"
+  ) {
+    toasts.show("A link to this day is on your clipboard.", kind: :success)
+  } else {
+    toasts.show("This browser wouldn't copy the link. It's {address}", kind: :warning, duration: 0s)
+  }
 }
 
 fn headline() -> Text {

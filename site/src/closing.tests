@@ -110,3 +110,13 @@ test "a perfect day earns three stars, which outlast a worse day and a reload" {
   expect tab.texts(css(".record")) == ["", "Best: 388 cones", ""]
   expect tab.count(css("[aria-pressed=true] .earned")) == 3 and tab.count(css(".earned")) == 3
 }
+
+test "a challenge gives the score, and a link to the same day" {
+  set_time_limit(120s)
+  tab = losing_day()
+  tab.click("Challenge a friend")
+  expect tab.is_visible("A link to this day is on your clipboard.")
+  copied = tab.copied() else ""
+  expect copied.starts_with("I sold 206 cones at Pine Spit. Can you beat that? http")
+  expect copied.ends_with("/?beach=spit&day=3")
+}

@@ -1,4 +1,5 @@
 // A link names a beach and a day, so that a friend can play the same crowd.
+import browser
 import router
 import ./beaches { Beach }
 import ./day { Day, DayNumber, last_day_number }
@@ -10,5 +11,9 @@ pub fn opening_day() -> Day {
 }
 
 fn linked_number() -> DayNumber? { DayNumber.of(try (try router.query("day")).to_int()) }
+
+pub fn address_of(day: Day) -> Text {
+  "{window.location.origin}{window.location.pathname}?beach={day.beach.name}&day={day.number}"
+}
 
 pub fn any_number() -> DayNumber { 1 + Random.below(last_day_number) }
