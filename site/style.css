@@ -29,6 +29,7 @@ h1 { margin: 0 auto 0 0; color: var(--primary-text); font-size: clamp(1.1rem, 5v
 
 .pitch { margin: 0; font-size: 1rem; }
 .tools { display: flex; }
+.tools svg { width: 1.25rem; height: 1.25rem; }
 .scoop { display: inline-block; flex: none; width: 0.7em; height: 0.7em; border-radius: 50%; background: var(--seller); }
 .star { display: flex; color: var(--muted-foreground); }
 .star svg { width: 1.1em; height: 1.1em; stroke-width: 1.5; }

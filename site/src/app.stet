@@ -1,13 +1,19 @@
 import icons { Icon }
 import widgets/dialog
+import widgets/shortcuts
 import widgets/toasts
 import widgets/tooltips
 import ./closing
 import ./dock
 import ./game
+import ./help
+import ./keys
 import ./menu
 import ./picture
 import ./weather { clock, hour_count }
+
+var listener = shortcuts.Listener()
+var shows_help = false
 
 view Page() {
   <main on.keydown={press_key(event)}>
@@ -27,6 +33,7 @@ view Page() {
       <div class="stage"><picture.Beach/></div>
       if game.is_playing { <dock.Dock/> } else { <menu.Menu/> }
     }
+    if @shows_help { <help.Help on.close={@shows_help = false}/> }
     <dialog.ConfirmDialog/>
     <toasts.ToastList/>
     <tooltips.Tooltips/>
@@ -37,10 +44,11 @@ fn press_key(event: KeyEvent) {
   // A key that's held down would otherwise run through the whole day.
   if event.repeat and event.key is " " | "Enter" { return event.prevent_default() }
 
-  // During play, Space is the big button wherever the focus is.
-  if event.key != " " or not game.is_playing { return }
-  event.prevent_default()
-  game.press()
+  match @listener.press(event, keys.available(game.is_playing)) {
+    some(:press) => game.press()
+    some(:help) => @shows_help = true
+    none => return
+  }
 }
 
 view Conditions() {
@@ -56,16 +64,16 @@ view Conditions() {
 view Tools() {
   <div class="tools">
     if game.phase != :choosing {
-      <button
-        class="ghost icon"
-        aria-label="Choose a beach"
-        data-tip="Choose a beach"
-        on.click={await leave()}
-      >
-        <Icon name={icons.map}/>
-      </button>
+      <Tool label="Choose a beach" on.click={await leave()}><Icon name={icons.map}/></Tool>
     }
+    <Tool label="How to play" on.click={@shows_help = true}>
+      <Icon name={icons.circle_question_mark}/>
+    </Tool>
   </div>
+}
+
+view Tool(label: Str, children: view(), ...button) {
+  <button class="ghost icon" aria-label={label} data-tip={label} ...>children()</button>
 }
 
 fn leave() {
