@@ -3,6 +3,7 @@ import widgets/dialog
 import widgets/shortcuts
 import widgets/toasts
 import widgets/tooltips
+import ./bells
 import ./closing
 import ./dock
 import ./game
@@ -10,6 +11,7 @@ import ./help
 import ./keys
 import ./menu
 import ./picture
+import ./settings
 import ./weather { clock, hour_count }
 
 var listener = shortcuts.Listener()
@@ -34,6 +36,7 @@ view Page() {
       if game.is_playing { <dock.Dock/> } else { <menu.Menu/> }
     }
     if @shows_help { <help.Help on.close={@shows_help = false}/> }
+    <bells.Bells/>
     <dialog.ConfirmDialog/>
     <toasts.ToastList/>
     <tooltips.Tooltips/>
@@ -46,6 +49,7 @@ fn press_key(event: KeyEvent) {
 
   match @listener.press(event, keys.available(game.is_playing)) {
     some(:press) => game.press()
+    some(:sound) => settings.toggle_sound()
     some(:help) => @shows_help = true
     none => return
   }
@@ -66,6 +70,12 @@ view Tools() {
     if game.phase != :choosing {
       <Tool label="Choose a beach" on.click={await leave()}><Icon name={icons.map}/></Tool>
     }
+    <Tool
+      label={if settings.has_sound { "Mute" } else { "Unmute" }}
+      on.click={settings.toggle_sound()}
+    >
+      <Icon name={if settings.has_sound { icons.volume_2 } else { icons.volume_x }}/>
+    </Tool>
     <Tool label="How to play" on.click={@shows_help = true}>
       <Icon name={icons.circle_question_mark}/>
     </Tool>

@@ -15,3 +15,12 @@ test "the morning crowd is on the sand, and each towel has the color of a cart" 
   expect tab.count(css(".person")) == 56 and tab.count(css(".cart")) == 2
   expect tab.count(css(".towel.seller-you")) + tab.count(css(".towel.seller-nonna")) == 56
 }
+
+test "muting is remembered, and M undoes it" {
+  tab = open_tab("/")
+  tab.click("Mute")
+  tab.reload()
+  expect tab.is_visible("Unmute")
+  tab.press("m")
+  expect tab.is_visible("Mute")
+}
