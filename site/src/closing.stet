@@ -28,17 +28,32 @@ pub view Closing() {
     </div>
     <footer>
       <p class="moral">{moral(summary.all_walks(game.summaries))}</p>
-      <div class="row">
-        <button on.click={await copy_challenge()}>"Challenge a friend"</button>
-        <button on.click={play(game.today.number)}>"Replay this day"</button>
-        <button class="primary" on.click={play(links.any_number())}>"Play a new day"</button>
-      </div>
+      <NextSteps/>
     </footer>
     <details>
       <summary>"The figures, hour by hour"</summary>
       <ledger.Ledger hours={game.summaries} sellers={game.sellers}/>
     </details>
   </article>
+}
+
+// These buttons appear about where "Close up" was. They wait a moment, or the second half of a
+// double click would throw the chart away unseen.
+view NextSteps() {
+  var is_ready = false
+
+  task get_ready {
+    await sleep(700ms)
+    @is_ready = true
+  }
+
+  <div class="row">
+    <button disabled={not @is_ready} on.click={await copy_challenge()}>"Challenge a friend"</button>
+    <button disabled={not @is_ready} on.click={play(game.today.number)}>"Replay this day"</button>
+    <button class="primary" disabled={not @is_ready} on.click={play(links.any_number())}>
+      "Play a new day"
+    </button>
+  </div>
 }
 
 fn play(number: DayNumber) {

@@ -1,5 +1,5 @@
-import test_tabs { BrowserTab, css }
-import ./playing { await_button, commentary, play_day, scores, start_game }
+import test_tabs { BrowserTab, css, wait }
+import ./playing { await_button, commentary, play_day, play_hour, scores, start_game }
 
 with test_tabs
 
@@ -94,6 +94,17 @@ test "the chart outlasts a stray press of Space, and the day can then be played 
   await_button(tab, "Brake!")
   expect scores(tab) == ["0", "0", "0"] and tab.is_visible("10 am")
   expect tab.count(css(".person")) == 56 and tab.is_focused("Brake!")
+}
+
+test "a double click on Close up doesn't press the button that takes its place" {
+  set_time_limit(120s)
+  tab = start_game()
+  play_day(tab, [1, 1, 1, 1, 1, 1, 1])
+  play_hour(tab, 1)
+  tab.click("Close up")
+  expect tab.is_disabled("Play a new day") and tab.is_disabled("Replay this day")
+  wait(1s)
+  expect tab.is_enabled("Play a new day") and tab.is_enabled("Replay this day")
 }
 
 test "a perfect day earns three stars, which outlast a worse day and a reload" {

@@ -62,6 +62,8 @@ pub fn play_day(tab: BrowserTab, places: [Int]) {
     play_hour(tab, place)
     tab.press("space")
   }
+
+  wait(1s)
 }
 
 pub fn commentary(tab: BrowserTab) -> Text { tab.texts(css(".commentary")).join("") }
