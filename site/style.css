@@ -7,7 +7,7 @@
   --font-heading: ui-rounded, "Arial Rounded MT Bold", "Trebuchet MS", system-ui, sans-serif;
 }
 
-html, body { background: light-dark(#fff8ec, #1d1a26); }
+html, body { background: light-dark(#fff8ec, var(--background)); }
 
 /* The page is as wide as it can be with the beach and the brake both in the window. */
 main {
@@ -39,6 +39,11 @@ h1 { margin: 0 auto 0 0; color: var(--primary-text); font-size: clamp(1.1rem, 5v
   .pitch { order: 1; width: 100%; }
 }
 
+/* The words keep their room, so that the clock doesn't shift as the weather changes. */
+@media (width >= 860px) {
+  .weather { min-width: 11.5em; }
+}
+
 @media (width < 860px) {
   main > header { column-gap: 0; }
   .conditions { order: 1; width: 100%; }
@@ -46,7 +51,6 @@ h1 { margin: 0 auto 0 0; color: var(--primary-text); font-size: clamp(1.1rem, 5v
 
 .conditions { display: flex; gap: 0.75rem; align-items: center; margin: 0; font-size: 1rem; }
 .conditions strong { min-width: 3.2em; font: 800 1.2rem var(--font-heading); }
-.weather { min-width: 11.5em; }
 .pips { display: flex; gap: 4px; }
 .pips i { width: 9px; height: 9px; border-radius: 50%; background: var(--border); }
 .pips .reached { background: #f5a524; }
@@ -64,3 +68,19 @@ button.big {
 .seller-nonna { --seller: #0f8f78; }
 .seller-captain { --seller: #5b58dc; }
 .seller-zippy { --seller: #d97400; }
+
+/* An upright phone gives the beach its whole width. */
+@media (width < 640px) {
+  .conditions { gap: 0.5rem; font-size: 0.85rem; white-space: nowrap; }
+  .stage { margin-inline: -1rem; border-radius: 0; }
+}
+
+/* On a phone that's on its side, the controls go beside the beach. */
+@media (height < 520px) and (width >= 640px) {
+  main { width: 100%; padding: 0.25rem 0.75rem; gap: 0.25rem 0.75rem; }
+  main:has(.stage) { grid-template-columns: minmax(0, calc((100dvh - 3.5rem) * 2.07)) minmax(11rem, 1fr); align-items: start; }
+  main > header { grid-column: 1 / -1; flex-wrap: nowrap; column-gap: 0.75rem; }
+  h1 { font-size: 1.1rem; white-space: nowrap; }
+  .conditions, .pitch { order: 0; width: auto; font-size: 0.85rem; line-height: 1.15; }
+  button.big { min-width: 0; min-height: 3.25rem; font-size: 1.1rem; }
+}

@@ -1,4 +1,5 @@
-import test_tabs { css, open_tab }
+import test_tabs { BrowserTab, css, open_tab }
+import ./playing { await_button, commentary, play_day, roll_to, start_game }
 
 with test_tabs
 
@@ -23,4 +24,49 @@ test "muting is remembered, and M undoes it" {
   expect tab.is_visible("Unmute")
   tab.press("m")
   expect tab.is_visible("Mute")
+}
+
+fn is_in_window(tab: BrowserTab, target: Str, width: Int, height: Int) -> Bool {
+  box = tab.bounding_box(target)
+  box.x >= 0.0
+    and box.x + box.width <= F64(width)
+    and box.y >= 0.0
+    and box.y + box.height <= F64(height)
+}
+
+test "the beach and the big button fit the window together, on a phone or a laptop" {
+  set_time_limit(120s)
+  tab = open_tab("/?beach=riviera&day=3")
+  for button in ["Start the day", "Brake!"] {
+    for (width, height) in [(375, 700), (800, 370), (768, 1000), (1366, 650)] {
+      tab.resize(width, height)
+      expect is_in_window(tab, css(".stage"), width, height)
+      expect is_in_window(tab, button, width, height)
+      expect not tab.overflows_horizontally(css("html"))
+    }
+
+    if button == "Start the day" {
+      tab.click(button)
+      await_button(tab, "Brake!")
+    }
+  }
+}
+
+test "a day can be played by touch, and its chart fits a phone" {
+  set_time_limit(120s)
+  tab = start_game("/?beach=riviera&day=3")
+  tab.resize(360, 700)
+  roll_to(tab, 2)
+  tab.tap("Brake!")
+  expect commentary(tab) == "You park at place 2."
+  await_button(tab, "Next hour")
+  tab.tap("Next hour")
+  play_day(tab, [1, 1, 1, 1, 1, 1, 1])
+  tab.tap(css("summary"))
+  expect not tab.overflows_horizontally(css("html"))
+}
+
+test "random use breaks nothing" {
+  set_time_limit(120s)
+  start_game().run_random_steps(60)
 }

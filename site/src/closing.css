@@ -24,6 +24,7 @@ h2 { margin: 0; font-size: clamp(1.4rem, 5vw, 2.1rem); font-weight: 800; }
 .goals .star { font-size: 1.5rem; }
 
 .panels { display: grid; grid-template-columns: repeat(auto-fit, minmax(min(100%, 17.5rem), 1fr)); gap: 0.75rem; }
+details { padding-inline: 0.75rem; border: 1px solid var(--border); border-radius: var(--radius); background: var(--card); }
 .moral { flex: 1 1 22rem; margin: 0; font-size: 1.05rem; }
 footer button { min-height: 2.75rem; }
 

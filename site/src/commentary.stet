@@ -19,7 +19,7 @@ pub fn current() -> Text {
 }
 
 table advice(hour: Int) -> Str {
-  0    => "A press parks you at the pink mark. The pink towels are yours, until a rival moves."
+  0    => "Press Space or Brake to park at the pink mark. The pink towels are yours, until a rival moves."
   1    => "The dotted line is a rival's reach. If it runs past you, they can hop to your far side."
   2    => "It's heating up, and people are looking for shade."
   3    => "A rival that can't reach your far side can only squeeze you from the near one."
@@ -52,5 +52,12 @@ fn review(played: Hour) -> Text {
     "Place {best.place + 1} would have sold {best.cones}."
   }
 
-  "You sold {sold.with_noun("cone", "cones")}. {verdict} The tiles show what each place was worth, after the replies."
+  // The tiles only need explaining the first time.
+  note = if game.hour == 0 {
+    " The tiles show what each place was worth, after the replies."
+  } else {
+    ""
+  }
+
+  "You sold {sold.with_noun("cone", "cones")}. {verdict}{note}"
 }

@@ -14,3 +14,8 @@
   /* The room is kept, so that the button stays under the thumb whatever is said. */
   .commentary { min-height: 4lh; }
 }
+
+@media (height < 520px) and (width >= 640px) {
+  .dock { grid-template: auto 1fr auto / minmax(0, 1fr); gap: 0.4rem; align-self: stretch; }
+  .commentary { min-height: 6lh; font-size: 0.8rem; }
+}

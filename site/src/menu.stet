@@ -36,7 +36,7 @@ view BeachCard(beach: Beach) {
       {beach.title}
       for seller in beach.sellers()[1..] { <i class="scoop seller-{seller.name}"></i> }
     </strong>
-    <small>{beach.blurb}</small>
+    <small class="blurb">{beach.blurb}</small>
     <Best record={records.best_on(beach)}/>
   </button>
 }

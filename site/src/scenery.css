@@ -1,6 +1,7 @@
 .sun { fill: #ffe066; }
 .glow { fill: #fff6c2; opacity: 0.5; }
 .clouds { fill: white; opacity: 0.85; }
+.gulls { fill: none; stroke: white; stroke-width: 2.2; stroke-linecap: round; translate: 450px 0; }
 .far-hills { fill: #a9d8c4; }
 .dunes { fill: #c9dfa6; }
 
@@ -26,7 +27,13 @@
 .shadows { fill: #3d3a78; stroke: #3d3a78; stroke-width: 8; stroke-linejoin: round; opacity: 0.2; }
 
 @media (prefers-reduced-motion: no-preference) {
+  .gulls { animation: glide 50s -20s linear infinite; }
   .surf { animation: lap 2.6s ease-in-out infinite alternate; }
+}
+
+@keyframes glide {
+  from { translate: -60px 14px; }
+  to { translate: 1220px -14px; }
 }
 
 @keyframes lap {

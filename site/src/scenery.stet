@@ -32,6 +32,7 @@ pub view Sky(weather: Weather) {
     <path d="M 640 72 a 10 10 0 0 1 10 -12 a 15 15 0 0 1 28 -2 a 11 11 0 0 1 15 14 z"/>
     <path d="M 1020 36 a 11 11 0 0 1 12 -13 a 16 16 0 0 1 30 -1 a 11 11 0 0 1 14 14 z"/>
   </g>
+  <path class="gulls" d="M 0 50 q 6 -7 11 0 q 5 -7 11 0 M 30 34 q 5 -6 9 0 q 4 -6 9 0"/>
   <path class="far-hills" d="M 0 118 Q 150 78 330 112 T 700 108 T 1000 104 T 1200 112 V 152 H 0 Z"/>
   <path class="dunes" d="M 0 134 Q 120 118 260 134 T 560 132 T 880 134 T 1200 128 V 152 H 0 Z"/>
 }

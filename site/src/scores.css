@@ -19,3 +19,10 @@
   .scores li { min-width: 0; padding-inline: 0.45rem; }
   .name { font-size: 0.75rem; }
 }
+
+@media (height < 520px) and (width >= 640px) {
+  .scores { flex-wrap: wrap; gap: 0.25rem; }
+  .scores li { flex-basis: 40%; min-width: 0; padding: 0.15rem 0.4rem; border-top-width: 3px; }
+  .name { font-size: 0.7rem; }
+  .total { font-size: 1.1rem; }
+}
