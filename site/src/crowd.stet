@@ -22,6 +22,7 @@ pub data Sunbather { key id: Int, temper: Temper, spot: Spot }
 pub fn customers(crowd: [Sunbather]) -> List<Customer> {
   claim result.size == crowd.size
   claim every i in 0..crowd.size { result[i].lane == crowd[i].spot.lane }
+  claim market.splits_evenly(result)
 
   line_up(crowd.map(person => person.spot.lane))
 }

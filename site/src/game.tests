@@ -117,3 +117,19 @@ test "the cart waits while the tab is hidden" {
   wait(100ms)
   expect marked_place(tab) is 5 | 6
 }
+
+test "each sunbather walks from their towel to the cart that's nearest, and back" {
+  tab = start_game()
+  roll_to(tab, 12)
+  tab.press("space")
+  await_button(tab, "Selling…")
+  for person in 1..=56 {
+    // The carts are at 576 and 672, and nobody lies exactly halfway.
+    towel = position(tab, ".towel:nth-child({person})")
+    cart = if towel.0 < 624.0 { 576.0 } else { 672.0 }
+    expect (position(tab, ".person:nth-child({person})").0 - cart).abs() <= 20.0
+  }
+
+  await_button(tab, "Next hour")
+  expect position(tab, ".person:nth-child(7)") == position(tab, ".towel:nth-child(7)")
+}

@@ -27,6 +27,11 @@ pub type Hour {
 
 fn after_reply(customers: [Customer], carts: Carts, rival: Int, reach: Size) -> Carts {
   proved require 0 <= rival < carts.places.size
+  claim result.places.size == carts.places.size
+  claim result.places[rival] == best_reply(customers, carts, rival, reach)
+  claim every other in 0..carts.places.size {
+    other == rival or result.places[other] == carts.places[other]
+  }
 
   carts.moved(rival, best_reply(customers, carts, rival, reach))
 }
@@ -104,4 +109,8 @@ pub fn Hour.prospects(self, rival: Int) -> List<Prospect> {
 }
 
 // Where the carts stood while they were selling.
-pub fn Hour.carts(self) -> Carts { @stages[@stages.size - 1] }
+pub fn Hour.carts(self) -> Carts {
+  claim @purchases == market.serve(@start.customers, result)
+
+  @stages[@stages.size - 1]
+}

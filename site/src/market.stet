@@ -23,15 +23,21 @@ pub fn walk(lane: Lane, place: Place) -> Int {
   offset(lane, place).abs() * lane_meters
 }
 
+// In each lane, half of the people would turn each way, and anyone who's left over would go left.
+pub spec fn splits_evenly(customers: [Customer]) -> Bool {
+  every lane in 0..lane_count {
+    to_left = customers.count(it => it.lane == lane and it.tie_side == :left)
+    to_right = customers.count(it => it.lane == lane and it.tie_side == :right)
+    0 <= to_left - to_right <= 1
+  }
+}
+
 // The tie rule: the people in a lane take turns to go left and right, starting with left.
 pub fn line_up(lanes: [Lane]) -> List<Customer> {
   claim result.size == lanes.size
   claim every i in 0..lanes.size { result[i].lane == lanes[i] }
 
-  // A tie is split evenly, and anyone who's left over goes left.
-  claim every lane in 0..lane_count {
-    0 <= turning(result, lane, :left) - turning(result, lane, :right) <= 1
-  }
+  claim splits_evenly(result)
 
   var customers = List<Customer>()
   for lane in lanes {

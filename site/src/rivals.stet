@@ -7,15 +7,16 @@ import ./market { Customer, customers_won }
 pub data Prospect { place: Place, cones: Int }
 
 // A rival may pass other carts on its way, but can't stop where one is parked.
-pub fn can_reach(carts: Carts, rival: Int, reach: Size, place: Place) -> Bool {
+fn can_reach(carts: Carts, rival: Int, reach: Size, place: Place) -> Bool {
   proved require 0 <= rival < carts.places.size
 
   (place - carts.places[rival]).abs() <= reach and carts.is_free_for(rival, place)
 }
 
 // What a rival would sell at `place` if no other cart moved.
-pub fn cones_at(customers: [Customer], carts: Carts, rival: Int, place: Place) -> Int {
+fn cones_at(customers: [Customer], carts: Carts, rival: Int, place: Place) -> Int {
   proved require 0 <= rival < carts.places.size and carts.is_free_for(rival, place)
+  claim result == market.sales(customers, carts.moved(rival, place))[rival]
 
   customers_won(customers, carts.moved(rival, place), rival)
 }
