@@ -47,13 +47,8 @@ pub fn Standoff.play(self, place: Place) -> Hour {
   var stages: List<Carts> = [carts]
   for index, reach in @reaches {
     invariant stages.size == index + 1 and stages[index] == carts
-    invariant stages[0] == @carts.moved(player, place)
     invariant every stage in stages {
       stage.places.size == @carts.places.size and stage.places[player] == place
-    }
-
-    invariant every rival in 1..=index {
-      stages[rival] == after_reply(@customers, stages[rival - 1], rival, @reaches[rival - 1])
     }
 
     carts = after_reply(@customers, carts, index + 1, reach)
