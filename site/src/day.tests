@@ -42,3 +42,8 @@ test "a day has eight hours, and the player can't park on a rival" {
   expect day.is_over() and not day.park(0)
   expect totals(day.hours, 3).sum() == 632
 }
+
+test "each rival plays with the reach that the page gives for it" {
+  var day = Day(:riviera, 1)
+  expect day.park(0) and day.hours[0].start.reaches == [3, 2, 5]
+}

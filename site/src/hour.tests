@@ -9,6 +9,7 @@ test "each rival sees the moves that were made before its turn" {
   // Everyone is at the left end, so each rival in turn hops to the front.
   hour = standoff([0, 0, 0], [20, 7, 8], [3, 4]).play(6)
   expect hour.stages.map(stage => stage.places) == [[6, 7, 8], [6, 5, 8], [6, 5, 4]]
+  expect hour.prospects(2).map(it => it.place) == [4, 7, 8, 9, 10, 11, 12]
   expect hour.sales == [0, 0, 3]
   expect hour.purchases.map(purchase => purchase.meters) == [80, 80, 80]
 }

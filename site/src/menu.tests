@@ -62,3 +62,19 @@ test "leaving in the middle of a day asks first, and stops the rivals' turns" {
   await_button(tab, "Brake!")
   expect scores(tab) == ["0", "0"] and tab.is_visible("10 am")
 }
+
+test "leaving while the crowd is on the move doesn't bring the old day back" {
+  tab = start_game()
+  tab.press("space")
+  if each(false, true) {
+    await_button(tab, "Selling…")
+  } else {
+    await_button(tab, "Next hour")
+    tab.press("space")
+  }
+
+  tab.click("Choose a beach")
+  tab.click("Leave")
+  wait(3s)
+  expect tab.is_visible("Start the day") and tab.count(css(".person")) == 56
+}
