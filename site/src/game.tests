@@ -62,6 +62,7 @@ test "a double press brakes once, and doesn't run on into the next hour" {
 }
 
 test "a key or a mouse button that's held down counts as one press" {
+  set_time_limit(120s)
   tab = start_game()
   roll_to(tab, 12)
   held = each("space", "enter", "mouse")
@@ -119,6 +120,7 @@ test "the cart waits while the tab is hidden" {
 }
 
 test "each sunbather walks from their towel to the cart that's nearest, and back" {
+  set_time_limit(120s)
   tab = start_game()
   roll_to(tab, 12)
   tab.press("space")

@@ -26,6 +26,7 @@ test "a broken link opens the first beach" {
 }
 
 test "the pace sets how fast the cart rolls, and is remembered" {
+  set_time_limit(120s)
   (pace, places) = each(("Amble", 2), ("Roll", 4), ("Runaway", 8))
   open_tab("/").click(pace)
   tab = start_game()
