@@ -21,6 +21,9 @@ pub type Carts { pub readonly places: List<Place> }
 // Returns none if there are fewer than two carts, or if two of them would share a place.
 pub fn Carts.at(places: [Place]) -> Carts? {
   claim if result is some(carts) { carts.places == places }
+  claim if result is none {
+    places.size < 2 or any later in 0..places.size { places[..later].has(places[later]) }
+  }
 
   if places.size < 2 { return none }
   for later in 0..places.size {
@@ -53,14 +56,20 @@ pub fn Carts.moved(self, cart: Int, place: Place) -> Carts {
   Carts { places }
 }
 
-// Where the player's cart comes to rest if it brakes for `aim`. That's the nearest free place, and
-// of two that are as near, the one that it's heading toward.
-pub fn Carts.stopping_place(self, aim: Place, heading: Side) -> Place {
-  claim @is_free_for(player, result)
-  claim if @is_free_for(player, aim) { result == aim }
-  claim every place in 0..place_count {
-    if @is_free_for(player, place) { (result - aim).abs() <= (place - aim).abs() }
+// The braking rule, in words of its own: `stop` is free, no free place is nearer to `aim`, and if
+// one is just as near, then `stop` is the one ahead.
+pub spec fn is_right_stop(carts: Carts, aim: Place, heading: Side, stop: Place) -> Bool {
+  carts.is_free_for(player, stop) and every place in 0..place_count {
+    (here, there) = ((stop - aim).abs(), (place - aim).abs())
+    is_ahead = if heading == :right { stop >= place } else { stop <= place }
+    if carts.is_free_for(player, place) { here < there or (here == there and is_ahead) }
   }
+}
+
+// Where the player's cart comes to rest if it brakes for `aim`.
+pub fn Carts.stopping_place(self, aim: Place, heading: Side) -> Place {
+  claim is_right_stop(self, aim, heading, result)
+  claim if @is_free_for(player, aim) { result == aim }
 
   var best = @places[player]
   for place in 0..place_count {
@@ -71,6 +80,12 @@ pub fn Carts.stopping_place(self, aim: Place, heading: Side) -> Place {
 }
 
 pub fn Carts.after_braking(self, aim: Place, heading: Side) -> Carts {
+  claim is_right_stop(self, aim, heading, result.places[player])
+
+  // Braking never shoves a rival aside.
+  claim result.places.size == @places.size
+  claim every rival in 1..@places.size { result.places[rival] == @places[rival] }
+
   @moved(player, @stopping_place(aim, heading))
 }
 

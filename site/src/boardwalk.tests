@@ -21,3 +21,9 @@ test "it stops short if that's nearer, or if the boardwalk ends" {
   expect carts_at([3, 22, 23]).stopping_place(23, :right) == 21
   expect carts_at([3, 0]).stopping_place(0, :left) == 1
 }
+
+test "braking moves the player's cart alone, and past a taken place whichever way it's heading" {
+  carts = carts_at([3, 10, 20])
+  expect carts.after_braking(10, :right).places == [11, 10, 20]
+  expect carts.after_braking(10, :left).places == [9, 10, 20]
+}

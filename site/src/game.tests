@@ -1,4 +1,4 @@
-import test_tabs { css, role, wait }
+import test_tabs { becomes_true, css, role, wait }
 import ./playing {
   await_button, commentary, marked_place, place_of, position, roll_to, scores, start_game,
 }
@@ -30,6 +30,20 @@ test "the mark passes over a rival's place" {
   }
 
   expect marked_place(tab) > 16
+}
+
+test "a cart that brakes for a rival's place gets the one ahead, whichever way it's rolling" {
+  set_time_limit(120s)
+  tab = start_game()
+  (is_rolling_left, ahead) = each((false, 17), (true, 15))
+  if is_rolling_left { roll_to(tab, 24) }
+
+  // Nonna is at place 16, whose middle is at 768. This catches the cart in the place before it.
+  (from, to) = if is_rolling_left { (770.0, 814.0) } else { (722.0, 766.0) }
+  expect becomes_true(30s, () => from < position(tab, ".cart.seller-you").0 < to)
+  expect marked_place(tab) == ahead
+  tab.press("space")
+  expect commentary(tab) == "You park at place {ahead}."
 }
 
 test "the rival replies before anyone buys, and the score waits for the sale" {
