@@ -16,6 +16,8 @@ pub type Hour {
 }
   claim @stages.size == @start.carts.places.size and @sales.size == @stages.size
   claim every stage in @stages { stage.places.size == @stages.size }
+  // The player's turn moves no rival.
+  claim every rival in 1..@stages.size { @stages[0].places[rival] == @start.carts.places[rival] }
   // Each rival makes its best reply to the boardwalk that the turn before has left.
   claim every rival in 1..@stages.size {
     @stages[rival]
@@ -65,6 +67,15 @@ pub fn Standoff.play(self, place: Place) -> Hour {
 
 // What the player would sell at each free place, once the rivals had replied.
 pub fn Standoff.hindsight(self) -> List<Prospect> {
+  claim every place in 0..place_count {
+    result.count(it => it.place == place) == if @carts.is_free_for(player, place) { 1 } else { 0 }
+  }
+
+  claim every prospect in result {
+    @carts.is_free_for(player, prospect.place)
+      and prospect.cones == @play(prospect.place).sales[player]
+  }
+
   var found = List<Prospect>()
   for place in 0..place_count {
     if @carts.is_free_for(player, place) {
@@ -78,6 +89,7 @@ pub fn Standoff.hindsight(self) -> List<Prospect> {
 // The place where the player would have sold the most. It's their own if no other was better.
 pub fn Hour.best(self) -> Prospect {
   claim result.cones >= @sales[player]
+  claim if result.cones == @sales[player] { result.place == @carts().places[player] }
   claim every place in 0..place_count {
     if @start.carts.is_free_for(player, place) { @start.play(place).sales[player] <= result.cones }
   }
@@ -99,6 +111,14 @@ pub fn Hour.best(self) -> Prospect {
 // The places that a rival weighed up on its turn.
 pub fn Hour.prospects(self, rival: Int) -> List<Prospect> {
   require 1 <= rival < @stages.size
+  spec taken = @stages[rival].places[rival]
+  spec won = market.customers_won(@start.customers, @stages[rival], rival)
+
+  // The place that the rival took is among them, with what it won there, and none is better.
+  claim result.count(it => it.place == taken) == 1
+  claim every it in result {
+    if it.place == taken { it.cones == won } else { it.cones <= won }
+  }
 
   rivals.prospects(@start.customers, @stages[rival - 1], rival, @start.reaches[rival - 1])
 }

@@ -14,7 +14,7 @@ fn can_reach(carts: Carts, rival: Int, reach: Size, place: Place) -> Bool {
 }
 
 // What a rival would sell at `place` if no other cart moved.
-fn cones_at(customers: [Customer], carts: Carts, rival: Int, place: Place) -> Int {
+pub fn cones_at(customers: [Customer], carts: Carts, rival: Int, place: Place) -> Int {
   proved require 0 <= rival < carts.places.size and carts.is_free_for(rival, place)
   claim result == market.sales(customers, carts.moved(rival, place))[rival]
 
@@ -24,6 +24,16 @@ fn cones_at(customers: [Customer], carts: Carts, rival: Int, place: Place) -> In
 // Every place that a rival weighs up, from left to right.
 pub fn prospects(customers: [Customer], carts: Carts, rival: Int, reach: Size) -> List<Prospect> {
   proved require 0 <= rival < carts.places.size
+  claim every place in 0..place_count {
+    is_open = (place - carts.places[rival]).abs() <= reach and carts.is_free_for(rival, place)
+    result.count(it => it.place == place) == if is_open { 1 } else { 0 }
+  }
+
+  claim every prospect in result {
+    (prospect.place - carts.places[rival]).abs() <= reach
+      and carts.is_free_for(rival, prospect.place)
+      and prospect.cones == cones_at(customers, carts, rival, prospect.place)
+  }
 
   var found = List<Prospect>()
   for place in 0..place_count {
@@ -44,6 +54,16 @@ pub fn best_reply(customers: [Customer], carts: Carts, rival: Int, reach: Size) 
   claim every place in 0..place_count {
     if (place - start).abs() <= reach and carts.is_free_for(rival, place) {
       cones_at(customers, carts, rival, place) <= cones_at(customers, carts, rival, result)
+    }
+  }
+
+  // Any other place that's as good is further away, or else as far and to the right.
+  claim every place in 0..place_count {
+    if (place - start).abs() <= reach
+        and carts.is_free_for(rival, place)
+        and cones_at(customers, carts, rival, place) == cones_at(customers, carts, rival, result) {
+      (taken, passed_up) = ((result - start).abs(), (place - start).abs())
+      taken < passed_up or (taken == passed_up and result <= place)
     }
   }
 
