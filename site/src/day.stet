@@ -1,6 +1,6 @@
 // A whole day on one beach. Its number decides the tide and the crowd, so it can be played again.
 import random
-import ./beaches { Beach }
+import ./beaches { Beach, Seller }
 import ./boardwalk { Carts, Place, player }
 import ./crowd { Sunbather }
 import ./hour { Hour, Standoff }
@@ -20,11 +20,20 @@ pub type Day {
 }
   claim @crowds.size == hour_count and @hours.size <= hour_count
   claim @reaches.size == @carts.places.size - 1
+  // Each rival plays every hour with the reach that the page gives for it.
+  claim @reaches.size < Seller.all.size
+  claim every i in 0..@reaches.size { @reaches[i] == Seller.all[i + 1].reach }
+  claim every hour in @hours { hour.start.reaches == @reaches }
   // The rivals see, and the carts serve, the crowd of that very hour.
   claim every i in 0..@hours.size { @hours[i].start.customers == crowd.customers(@crowds[i]) }
   // A cart only moves on its turn, and never between hours.
+  claim @hours.is_empty() or @hours[0].start.carts.places == @beach.layout().starting_places
   claim every i in 1..@hours.size { @hours[i].start.carts == @hours[i - 1].carts() }
-  claim @hours.is_empty() or @carts == @hours[@hours.size - 1].carts()
+  claim if @hours.is_empty() {
+    @carts.places == @beach.layout().starting_places
+  } else {
+    @carts == @hours[@hours.size - 1].carts()
+  }
 
 pub fn Day.new(beach: Beach, number: DayNumber) -> Day {
   var rng = random.stream(number, Int(beach))
@@ -57,6 +66,9 @@ pub fn Day.park(edit self, place: Place) -> Bool {
     @hours.size == old @hours.size + 1 and @carts.places[player] == place
   }
 
+  // Where the player parks has no say in the crowd, so a link gives a friend the same one.
+  claim @beach == old @beach and @number == old @number and @crowds == old @crowds
+
   // What has been sold stays sold.
   claim every i in 0..old @hours.size { @hours[i] == (old @hours)[i] }
 
@@ -70,5 +82,10 @@ pub fn Day.park(edit self, place: Place) -> Bool {
 
 // The cones that each cart has sold over these hours.
 pub fn totals(hours: [Hour], cart_count: Size) -> List<Int> {
+  claim result.size == cart_count
+  claim every cart in 0..cart_count {
+    result[cart] == hours.sum(hour => hour.purchases.count(purchase => purchase.cart == cart))
+  }
+
   List.filled_by(cart_count, cart => hours.sum(hour => hour.sales[cart]))
 }

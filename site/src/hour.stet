@@ -26,6 +26,8 @@ pub type Hour {
   // Nobody buys until every cart has parked.
   claim @purchases == market.serve(@start.customers, @stages[@stages.size - 1])
   claim @sales == market.sales(@start.customers, @stages[@stages.size - 1])
+  // A cart is credited with the purchases that were made from it, and no others.
+  claim every cart in 0..@sales.size { @sales[cart] == @purchases.count(it => it.cart == cart) }
 
 fn after_reply(customers: [Customer], carts: Carts, rival: Int, reach: Size) -> Carts {
   proved require 0 <= rival < carts.places.size

@@ -114,3 +114,35 @@ pub fn sales(customers: [Customer], carts: Carts) -> List<Int> {
 
   sold
 }
+
+// The tie rule as the sellers see it. If a lane is halfway between two carts and no other is as
+// near, then everyone in it buys from those two, and the left one sells as many or one more.
+pub proof fn ties_are_shared(
+  customers: [Customer],
+  carts: Carts,
+  lane: Lane,
+  left: Int,
+  right: Int,
+) {
+  require splits_evenly(customers)
+  require 0 <= left < carts.places.size and 0 <= right < carts.places.size
+  require carts.places[left] < carts.places[right]
+  require carts.places[left] + carts.places[right] == lane
+  require every place in carts.places {
+    place <= carts.places[left] or place >= carts.places[right]
+  }
+
+  spec to_left = customers.count(it => it.lane == lane and it.cart(carts) == left)
+  spec to_right = customers.count(it => it.lane == lane and it.cart(carts) == right)
+  claim to_left + to_right == customers.count(it => it.lane == lane)
+  claim 0 <= to_left - to_right <= 1
+
+  prove every it in customers {
+    if it.lane == lane {
+      it.cart(carts) == if it.tie_side == :left { left } else { right }
+    }
+  }
+
+  prove to_left == customers.count(it => it.lane == lane and it.tie_side == :left)
+  prove to_right == customers.count(it => it.lane == lane and it.tie_side == :right)
+}
