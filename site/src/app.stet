@@ -11,8 +11,12 @@ import ./help
 import ./keys
 import ./menu
 import ./picture
+import ./records
 import ./settings
 import ./weather { clock, hour_count }
+
+// Closing a day is the only way to add to the records.
+claim never uses records.add except [game.close]
 
 var listener = shortcuts.Listener()
 var shows_help = false

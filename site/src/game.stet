@@ -9,7 +9,7 @@ import ./market
 import ./records
 import ./roll { Roll }
 import ./settings
-import ./stars { Record }
+import ./stars
 import ./summary
 import ./weather { hour_count }
 
@@ -97,8 +97,7 @@ pub fn brake() {
 
 fn close() {
   @phase = :closed
-  earned = @goals.count(goal => goal.is_met)
-  records.add(@today.beach, Record { stars: earned, cones: @totals[player] })
+  records.add(@today.beach, stars.earned(@summaries, @totals))
 }
 
 task keep_rolling {

@@ -16,3 +16,17 @@ test "each star is earned at just the mark that its words give" {
   expect met([25, 25, 25, 25, 20, 20, 20, 10], 169) == [true, true, true]
   expect met([25, 25, 25, 24, 20, 20, 20, 10], 169) == [false, false, false]
 }
+
+test "a day is worth a star for each goal that it meets, and its own cones" {
+  expect earned([25, 25, 25, 25, 20, 20, 20, 10].map(hour), [170, 10, 171])
+    == Record { stars: 2, cones: 170 }
+  expect earned([24, 0, 0, 0, 0, 0, 0, 0].map(hour), [24, 24]) == Record { stars: 0, cones: 24 }
+}
+
+test "a record takes the better stars and the better cones, and adds up neither" {
+  var record = Record { stars: 1, cones: 200 }
+  record.improve(Record { stars: 1, cones: 210 })
+  expect record == Record { stars: 1, cones: 210 }
+  record.improve(Record { stars: 2, cones: 190 })
+  expect record == Record { stars: 2, cones: 210 }
+}

@@ -13,6 +13,9 @@ pub fn Walks.average(self) -> Int { rounded_ratio(@total, @trips) }
 pub fn Walks.least_average(self) -> Int { rounded_ratio(@least, @trips) }
 
 fn rounded_ratio(total: Int, count: Int) -> Int {
+  // It's the nearest whole number, and a half goes up.
+  claim if total >= 0 and count > 0 { -count < 2 * (result * count - total) <= count }
+
   if count == 0 { 0 } else { (2 * total + count) / (2 * count) }
 }
 
@@ -23,9 +26,13 @@ pub data HourSummary {
   heads: List<Int>,
   best: Prospect,
   walks: Walks,
-}
+} where sales.size > 0 and 0 <= sales[player] <= best.cones
 
 pub fn summarize(hour: Hour) -> HourSummary {
+  claim result.sales.sum() == hour.start.customers.size == result.walks.trips
+  claim every purchase in hour.purchases { purchase.meters <= result.walks.longest }
+  claim hour.purchases.is_empty() or any it in hour.purchases { it.meters == result.walks.longest }
+
   customers = hour.start.customers
   HourSummary {
     places: hour.carts().places,
@@ -78,6 +85,16 @@ pub fn outcome(totals: [Int]) -> Outcome {
   claim (result is :won(_)) == every rival in 1..totals.size { totals[player] > totals[rival] }
   claim (result is :lost(_)) == any rival in 1..totals.size { totals[player] < totals[rival] }
 
+  // A margin is the gap to some rival, and no rival did better than that one.
+  spec best_rivals_total = match result {
+    :won(margin) => totals[player] - margin
+    :drew => totals[player]
+    :lost(margin) => totals[player] + margin
+  }
+
+  claim any rival in 1..totals.size { totals[rival] == best_rivals_total }
+  claim every rival in 1..totals.size { totals[rival] <= best_rivals_total }
+
   lead = totals[player] - totals[top_rival(totals)]
   if lead > 0 { :won(lead) } else if lead == 0 { :drew } else { :lost(-lead) }
 }
@@ -101,6 +118,8 @@ pub fn perfect_hours(hours: [HourSummary]) -> Int {
 
 // The player's sales as a percentage of what each hour's best place would have sold, rounded down.
 pub fn percent_of_best(hours: [HourSummary]) -> Int {
+  claim 0 <= result <= 100
+
   possible = hours.sum(hour => hour.best.cones)
   if possible == 0 { 100 } else { 100 * hours.sum(hour => hour.sales[player]) / possible }
 }
