@@ -1,5 +1,6 @@
 import ./helpers { carts_at }
 import ./market { Lane, line_up }
+import ./model { plain_hindsight, plain_replies, plain_sales }
 
 fn standoff(lanes: [Lane], places: [Place], reaches: [Size]) -> Standoff {
   Standoff { customers: line_up(lanes), carts: carts_at(places), reaches }
@@ -26,33 +27,6 @@ test "the best place is the player's own, unless another sells more" {
   expect start.play(8).best() == Prospect { place: 0, cones: 3 }
 }
 
-// This is a second telling of the rules, which shares no code with the first. For a tie, it looks
-// at how many people have already come from the same lane.
-fn plain_sales(lanes: [Lane], places: [Int]) -> List<Int> {
-  var sold = List.filled(places.size, 0)
-  for i, lane in lanes {
-    shortest = places.map(place => (2 * place - lane).abs()).min() else panic("no carts")
-    nearest = places.filter(place => (2 * place - lane).abs() == shortest).sorted()
-    chosen = nearest[lanes[..i].count(other => other == lane) % nearest.size]
-    sold[places.find(chosen) else panic("no such cart")] += 1
-  }
-
-  sold
-}
-
-fn plain_reply(lanes: [Lane], places: [Int], rival: Int, reach: Int) -> Int {
-  var ranked = List<(Int, Int, Int)>()
-  for step in -reach..=reach {
-    var tried = places.list()
-    tried[rival] += step
-    if 0 <= tried[rival] < 24 and tried.count(place => place == tried[rival]) == 1 {
-      ranked.push((-plain_sales(lanes, tried)[rival], step.abs(), tried[rival]))
-    }
-  }
-
-  ranked.sorted()[0].2
-}
-
 type Reach = Int where 0 <= it <= 6
 
 test "an hour goes as a plain model says" (
@@ -69,12 +43,13 @@ test "an hour goes as a plain model says" (
   }
 
   if reaches.is_empty() { return }
-  var expected = places.map(place => Int(place))
-  for index, reach in reaches {
-    expected[index + 1] = plain_reply(lanes, expected, index + 1, reach)
-  }
+  (plain_lanes, plain_places) = (lanes.map(lane => Int(lane)), places.map(place => Int(place)))
+  plain_reaches = reaches.map(reach => Int(reach))
+  expected = plain_replies(plain_lanes, plain_places, plain_reaches)
 
   hour = standoff(lanes, places, reaches).play(first)
   expect hour.carts().places.map(place => Int(place)) == expected
-  expect hour.sales == plain_sales(lanes, expected)
+  expect hour.sales == plain_sales(plain_lanes, expected)
+  expect hour.start.hindsight().map(it => (Int(it.place), it.cones))
+    == plain_hindsight(plain_lanes, plain_places, plain_reaches)
 }

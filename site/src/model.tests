@@ -1,0 +1,67 @@
+// A second telling of the rules, which shares no code with the first. The player is cart 0, and
+// places and lanes count from 0.
+
+// The cart that each person buys from. For a tie, it looks at how many people have already come
+// from the same lane.
+pub fn plain_choices(lanes: [Int], places: [Int]) -> List<Int> {
+  var come = List.filled(47, 0), choices = List<Int>()
+  for lane in lanes {
+    shortest = places.map(place => (2 * place - lane).abs()).min() else panic("no carts")
+    nearest = places.filter(place => (2 * place - lane).abs() == shortest).sorted()
+    choices.push(places.find(nearest[come[lane] % nearest.size]) else panic("no such cart"))
+    come[lane] += 1
+  }
+
+  choices
+}
+
+pub fn plain_sales(lanes: [Int], places: [Int]) -> List<Int> {
+  choices = plain_choices(lanes, places)
+  List.filled_by(places.size, cart => choices.count(choice => choice == cart))
+}
+
+pub fn with_cart_at(places: [Int], cart: Int, place: Int) -> List<Int> {
+  var moved = places.list()
+  moved[cart] = place
+  moved
+}
+
+// Each place that a rival could take, from left to right, and what it would sell there.
+pub fn plain_options(lanes: [Int], places: [Int], rival: Int, reach: Int) -> List<(Int, Int)> {
+  var options = List<(Int, Int)>()
+  for place in places[rival] - reach..=places[rival] + reach {
+    tried = with_cart_at(places, rival, place)
+    if 0 <= place < 24 and tried.count(other => other == place) == 1 {
+      options.push((place, plain_sales(lanes, tried)[rival]))
+    }
+  }
+
+  options
+}
+
+pub fn plain_reply(lanes: [Int], places: [Int], rival: Int, reach: Int) -> Int {
+  plain_options(lanes, places, rival, reach)
+    .map(((place, cones)) => (-cones, (place - places[rival]).abs(), place))
+    .sorted()[0]
+    .2
+}
+
+// Where the carts are once every rival has replied.
+pub fn plain_replies(lanes: [Int], places: [Int], reaches: [Int]) -> List<Int> {
+  var now = places.list()
+  for index, reach in reaches { now[index + 1] = plain_reply(lanes, now, index + 1, reach) }
+
+  now
+}
+
+// Each place that the player could take, and what they'd sell there after the replies.
+pub fn plain_hindsight(lanes: [Int], places: [Int], reaches: [Int]) -> List<(Int, Int)> {
+  var options = List<(Int, Int)>()
+  for place in 0..24 {
+    if places[1..].has(place) { continue }
+    parked = plain_replies(lanes, with_cart_at(places, 0, place), reaches)
+    options.push((place, plain_sales(lanes, parked)[0]))
+  }
+
+  options
+}
