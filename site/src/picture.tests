@@ -1,0 +1,188 @@
+// These play a whole day on each beach, and compare every turn of it with the plain model. The
+// model gets its crowd from the towels on the screen, so no figure here depends on how it's tuned.
+import test_tabs { BrowserTab, becomes_true, css }
+import ./model {
+  plain_choices, plain_hindsight, plain_options, plain_reply, plain_sales, with_cart_at,
+}
+import ./playing { await_button, commentary, place_of, position, roll_to, scores, start_game }
+
+with test_tabs
+
+const sellers: List<Text> = ["you", "nonna", "captain", "zippy"]
+const titles: List<Text> = ["You", "Nonna Pia", "Captain Cone", "Zippy"]
+const reaches: List<Int> = [3, 2, 5]
+
+// Lanes are 24 units apart, and the first is at 48.
+fn lane_at(x: F64) -> Int { ((x - 48.0) / 24.0).round().to_int_clamped(-9, 99) }
+
+fn towel_lanes(tab: BrowserTab) -> List<Int> {
+  List.filled_by(
+    tab.count(css(".towel")),
+    i => lane_at(position(tab, ".towel:nth-child({i + 1})").0),
+  )
+}
+
+// Waits for the line under the beach to change, so that no turn can go by unseen.
+fn next_remark(tab: BrowserTab) -> Text {
+  before = commentary(tab)
+  expect becomes_true(3s, () => commentary(tab) != before)
+  commentary(tab)
+}
+
+// The rivals' carts, every bubble, and the color of every towel.
+fn expect_beach(tab: BrowserTab, lanes: [Int], places: [Int]) {
+  choices = plain_choices(lanes, places)
+  for cart, place in places {
+    if cart > 0 { expect place_of(tab, sellers[cart]) == place + 1 }
+
+    theirs = List.filled_by(lanes.size, i => i).filter(i => choices[i] == cart)
+    bubble = ".bubble.seller-{sellers[cart]}"
+    expect tab.texts(css(bubble)) == ["{theirs.size}"]
+    expect lane_at(position(tab, bubble).0) == 2 * place
+
+    // One question about all of a cart's towels is far quicker than one about each.
+    towels = theirs.map(i => ".towel.seller-{sellers[cart]}:nth-child({i + 1})")
+    if not theirs.is_empty() { expect tab.count(css(towels.join(", "))) == theirs.size }
+  }
+}
+
+// A line overhangs the middles of its end places by 16 units, and stops where the boardwalk does.
+fn expect_reaches(tab: BrowserTab, places: [Int]) {
+  expect tab.count(css(".reach")) == places.size - 1
+  for rival in 1..places.size {
+    line = css(".reach.seller-{sellers[rival]} line")
+    (place, reach) = (places[rival] + 1, reaches[rival - 1])
+    expect tab.attribute(line, "x1") == "{48 * max(place - reach, 1) - 16}"
+    expect tab.attribute(line, "x2") == "{48 * min(place + reach, 24) + 16}"
+  }
+}
+
+fn most_of(options: [(Int, Int)]) -> Int { options.map(it => it.1).max() else panic("no places") }
+
+fn expect_tiles(tab: BrowserTab, cart: Int, options: [(Int, Int)]) {
+  expect tab.count(css(".tiles")) == 1
+  expect tab.texts(css(".tiles.seller-{sellers[cart]} .tile")) == options.map(it => "{it.1}")
+  for i, (place, cones) in options {
+    shading = if cones == most_of(options) { ".best" } else { ":not(.best)" }
+    tile = css(".tile{shading}:nth-child({i + 1})")
+    expect tab.attribute(tile, "transform") == "translate({48 * (place + 1)} 196)"
+  }
+}
+
+fn move_remark(rival: Int, from: Int, to: Int, yours: Int) -> Text {
+  if from == to {
+    "{titles[rival]} can't do better, and stays at place {to + 1}."
+  } else if min(from, to) < yours < max(from, to) {
+    "{titles[rival]} hops over you, from place {from + 1} to {to + 1}!"
+  } else {
+    "{titles[rival]} moves from place {from + 1} to {to + 1}."
+  }
+}
+
+// A rival weighs its places with nothing moving, and then it alone moves.
+fn watch_reply(tab: BrowserTab, lanes: [Int], edit places: List<Int>, rival: Int) {
+  options = plain_options(lanes, places, rival, reaches[rival - 1])
+  expect next_remark(tab) == "{titles[rival]} counts the customers at each place in reach…"
+  expect_beach(tab, lanes, places)
+  expect_tiles(tab, rival, options)
+
+  to = plain_reply(lanes, places, rival, reaches[rival - 1])
+  expect next_remark(tab) == move_remark(rival, places[rival], to, places[0])
+  places[rival] = to
+  expect_beach(tab, lanes, places)
+  expect_tiles(tab, rival, options)
+}
+
+// People stand up to 20 units to either side of their cart, and places are 48 apart.
+fn watch_sale(tab: BrowserTab, lanes: [Int], places: [Int]) {
+  expect next_remark(tab) == "Everyone walks to the nearest cart."
+  expect_beach(tab, lanes, places)
+  for i, cart in plain_choices(lanes, places) {
+    x = position(tab, ".person:nth-child({i + 1})").0
+    expect (x - F64(48 * (places[cart] + 1))).abs() <= 20.0
+  }
+}
+
+fn best_of(options: [(Int, Int)]) -> (Int, Int) {
+  options.first_where(it => it.1 == most_of(options)) else panic("no places")
+}
+
+fn watch_review(tab: BrowserTab, lanes: [Int], places: [Int], options: [(Int, Int)]) {
+  sold = plain_sales(lanes, places)[0]
+  (best_place, most) = best_of(options)
+  verdict = if sold == most {
+    "Perfect! No place would have sold more."
+  } else {
+    "Place {best_place + 1} would have sold {most}."
+  }
+
+  note = if tab.is_visible("10 am") {
+    " The tiles show what each place was worth, after the replies."
+  } else {
+    ""
+  }
+
+  expect next_remark(tab) == "You sold {sold.with_noun("cone", "cones")}. {verdict}{note}"
+  expect_beach(tab, lanes, places)
+  expect_tiles(tab, 0, options)
+  expect place_of(tab, "you") == places[0] + 1 and tab.count(css(".cone")) == lanes.size
+}
+
+// The player takes the best place in every other hour, and otherwise crowds a rival from one side.
+fn choose_place(hour: Int, places: [Int], options: [(Int, Int)]) -> Int {
+  if hour % 2 == 1 { return best_of(options).0 }
+
+  beside = places[1 + hour / 2 % (places.size - 1)] + if hour % 4 == 0 { -1 } else { 1 }
+  options.min_by(it => (it.0 - beside).abs())?.0 else panic("no places")
+}
+
+// Plays an hour, and returns what each cart sold. `places` goes from where the carts were to where
+// they are.
+fn watch_hour(tab: BrowserTab, hour: Int, edit places: List<Int>) -> List<Int> {
+  await_button(tab, "Brake!")
+  (lanes, score_before) = (towel_lanes(tab), scores(tab))
+  options = plain_hindsight(lanes, places, reaches[..places.size - 1])
+  places[0] = choose_place(hour, places, options)
+  roll_to(tab, places[0] + 1)
+  expect_beach(tab, lanes, places)
+  expect_reaches(tab, places)
+
+  tab.press("space")
+  expect commentary(tab) == "You park at place {places[0] + 1}."
+  expect_beach(tab, lanes, places)
+  expect_reaches(tab, places)
+
+  for rival in 1..places.size { watch_reply(tab, lanes, edit places, rival) }
+  watch_sale(tab, lanes, places)
+  expect scores(tab) == score_before
+  watch_review(tab, lanes, places, options)
+  plain_sales(lanes, places)
+}
+
+fn watch_day(address: Str, starting_places: [Int]) {
+  tab = start_game(address)
+  var places = starting_places.list(), totals = List.filled(starting_places.size, 0)
+  for hour in 0..8 {
+    expect scores(tab) == totals.map(total => "{total}")
+    for cart, cones in watch_hour(tab, hour, edit places) { totals[cart] += cones }
+    expect scores(tab) == totals.map(total => "{total}")
+    tab.press("space")
+  }
+
+  expect scores(tab) == totals.map(total => "{total}")
+}
+
+test "every turn at Gull Cove is shown as the model plays it" {
+  set_time_limit(240s)
+  watch_day("/?beach=cove&day=8", [0, 15])
+}
+
+test "every turn at Pine Spit is shown as the model plays it" {
+  set_time_limit(240s)
+  watch_day("/?beach=spit&day=12", [0, 7, 17])
+}
+
+test "every turn at the Riviera is shown as the model plays it" {
+  set_time_limit(240s)
+  watch_day("/?beach=riviera&day=5", [0, 5, 12, 19])
+}
