@@ -1,5 +1,7 @@
 import test_tabs { BrowserTab, css, wait }
-import ./playing { await_button, commentary, play_day, play_hour, scores, start_game }
+import ./playing {
+  await_button, commentary, number, places_marked, play_day, play_hour, scores, start_game,
+}
 
 with test_tabs
 
@@ -9,20 +11,6 @@ fn losing_day() -> BrowserTab {
   tab = start_game("/?beach=spit&day=3")
   play_day(tab, [1, 12, 16, 16, 12, 16, 11, 12])
   tab
-}
-
-fn number(tab: BrowserTab, selector: Str, attribute: Str) -> F64 {
-  tab.attribute(css(selector), attribute)?.to_float() else panic("{selector} has no {attribute}")
-}
-
-// Reads a place off the axis, which has place 1 at 58 and place 24 at 388.
-fn place_at(x: F64) -> Int {
-  (1.0 + (x - 58.0) * 23.0 / 330.0).round().to_int_clamped(0, 99)
-}
-
-// The rows are 40 units high.
-fn places_marked(tab: BrowserTab, selector: Str) -> List<Int> {
-  List.filled_by(8, hour => place_at(number(tab, "{selector}[cy='{40 * hour + 20}']", "cx")))
 }
 
 fn expect_sales(tab: BrowserTab) {

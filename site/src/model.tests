@@ -65,3 +65,27 @@ pub fn plain_hindsight(lanes: [Int], places: [Int], reaches: [Int]) -> List<(Int
 
   options
 }
+
+// How far each person walks, in meters.
+pub fn plain_walks(lanes: [Int], places: [Int]) -> List<Int> {
+  choices = plain_choices(lanes, places)
+  List.filled_by(lanes.size, i => (20 * places[choices[i]] - 10 * lanes[i]).abs())
+}
+
+// The least that the crowd could walk in all, found by trying every set of places.
+pub fn plain_least_walking(lanes: [Int], cart_count: Int) -> Int {
+  least_from(0, cart_count, lanes, List.filled(lanes.size, 9999))
+}
+
+// `walks` are to the carts that have been parked so far, which are all left of `first`.
+fn least_from(first: Int, carts_left: Int, lanes: [Int], walks: [Int]) -> Int {
+  if carts_left == 0 { return walks.sum() }
+
+  var least = Int.max_value()
+  for place in first..24 {
+    shorter = List.filled_by(lanes.size, i => min(walks[i], (20 * place - 10 * lanes[i]).abs()))
+    least = min(least, least_from(place + 1, carts_left - 1, lanes, shorter))
+  }
+
+  least
+}

@@ -1,16 +1,21 @@
-// These play a whole day on each beach, and compare every turn of it with the plain model. The
-// model gets its crowd from the towels on the screen, so no figure here depends on how it's tuned.
+// These play a whole day on each beach, and compare every turn and then the closing chart with the
+// plain model. It gets its crowd from the towels on the screen, so no figure here depends on how
+// the crowd is tuned.
 import test_tabs { BrowserTab, becomes_true, css }
 import ./model {
-  plain_choices, plain_hindsight, plain_options, plain_reply, plain_sales, with_cart_at,
+  plain_choices, plain_hindsight, plain_least_walking, plain_options, plain_reply, plain_sales,
+  plain_walks, with_cart_at,
 }
-import ./playing { await_button, commentary, place_of, position, roll_to, scores, start_game }
+import ./playing {
+  await_button, commentary, number, place_of, places_marked, position, roll_to, scores, start_game,
+}
 
 with test_tabs
 
 const sellers: List<Text> = ["you", "nonna", "captain", "zippy"]
 const titles: List<Text> = ["You", "Nonna Pia", "Captain Cone", "Zippy"]
 const reaches: List<Int> = [3, 2, 5]
+const clocks: List<Text> = ["10 am", "11 am", "noon", "1 pm", "2 pm", "3 pm", "4 pm", "5 pm"]
 
 // Lanes are 24 units apart, and the first is at 48.
 fn lane_at(x: F64) -> Int { ((x - 48.0) / 24.0).round().to_int_clamped(-9, 99) }
@@ -116,7 +121,7 @@ fn watch_review(tab: BrowserTab, lanes: [Int], places: [Int], options: [(Int, In
     "Place {best_place + 1} would have sold {most}."
   }
 
-  note = if tab.is_visible("10 am") {
+  note = if tab.is_visible(clocks[0]) {
     " The tiles show what each place was worth, after the replies."
   } else {
     ""
@@ -136,13 +141,14 @@ fn choose_place(hour: Int, places: [Int], options: [(Int, Int)]) -> Int {
   options.min_by(it => (it.0 - beside).abs())?.0 else panic("no places")
 }
 
-// Plays an hour, and returns what each cart sold. `places` goes from where the carts were to where
-// they are.
-fn watch_hour(tab: BrowserTab, hour: Int, edit places: List<Int>) -> List<Int> {
+// An hour as the model has it. `best` is the player's best place, and what it would have sold.
+data PlainHour { lanes: List<Int>, places: List<Int>, sales: List<Int>, best: (Int, Int) }
+
+fn watch_hour(tab: BrowserTab, hour: Int, places_before: [Int]) -> PlainHour {
   await_button(tab, "Brake!")
   (lanes, score_before) = (towel_lanes(tab), scores(tab))
-  options = plain_hindsight(lanes, places, reaches[..places.size - 1])
-  places[0] = choose_place(hour, places, options)
+  options = plain_hindsight(lanes, places_before, reaches[..places_before.size - 1])
+  var places = with_cart_at(places_before, 0, choose_place(hour, places_before, options))
   roll_to(tab, places[0] + 1)
   expect_beach(tab, lanes, places)
   expect_reaches(tab, places)
@@ -156,20 +162,84 @@ fn watch_hour(tab: BrowserTab, hour: Int, edit places: List<Int>) -> List<Int> {
   watch_sale(tab, lanes, places)
   expect scores(tab) == score_before
   watch_review(tab, lanes, places, options)
-  plain_sales(lanes, places)
+
+  sales = plain_sales(lanes, places)
+  best = if sales[0] == most_of(options) { (places[0], sales[0]) } else { best_of(options) }
+  PlainHour { lanes, places, sales, best }
+}
+
+fn average(total: Int, count: Int) -> Int {
+  (F64(total) / F64(count)).round().to_int() else panic("there's nobody to average")
+}
+
+// The chart is drawn to a tenth of a unit.
+fn is_near(drawn: F64, wanted: F64) -> Bool { (drawn - wanted).abs() < 0.1 }
+
+// How many units one cone or one meter takes up in a panel, going by the last mark on its axis.
+fn scale_of(tab: BrowserTab, panel: Str) -> F64 {
+  marks = tab.texts(css("svg[aria-label='{panel}'] .tick"))
+  330.0 / (marks.last()?.to_float() else panic("{panel} has no axis"))
+}
+
+fn expect_sales_bars(tab: BrowserTab, index: Int, hour: PlainHour) {
+  scale = scale_of(tab, "Cones sold")
+  for cart, cones in hour.sales {
+    bar = ".sold.seller-{sellers[cart]} rect[y='{40 * index + 8}']"
+    expect is_near(number(tab, bar, "x"), 58.0 + scale * F64(hour.sales[..cart].sum()))
+    expect is_near(number(tab, bar, "width"), scale * F64(cones))
+  }
+}
+
+// The walks' panel and the table's row.
+fn expect_walks_and_row(tab: BrowserTab, index: Int, hour: PlainHour) {
+  walks = plain_walks(hour.lanes, hour.places)
+  (mean, longest) = (average(walks.sum(), walks.size), walks.max() else 0)
+  least = average(plain_least_walking(hour.lanes, hour.places.size), walks.size)
+
+  scale = scale_of(tab, "Meters walked to a cart")
+  row = ".walk[transform='translate(0 {40 * index + 20})']"
+  expect tab.texts(css("{row} text")) == ["{mean}"]
+  expect is_near(number(tab, "{row} .average", "width"), scale * F64(mean))
+  expect is_near(number(tab, "{row} .least", "width"), scale * F64(least))
+  whisker = (tab.attribute(css("{row} .longest"), "d") else "").replace("M58 0H", "").cut('m').0
+  expect is_near(whisker.to_float() else 0.0, 58.0 + scale * F64(longest))
+
+  carts = List.filled_by(hour.sales.size, i => "{hour.sales[i]} at place {hour.places[i] + 1}")
+  expect tab.texts(css("tbody tr:has(td + td)"))[index]
+    == "{clocks[index]} {carts.join(" ")} {hour.best.1} at place {hour.best.0 + 1} "
+      + "{mean} m {least} m {longest} m"
+}
+
+fn expect_chart(tab: BrowserTab, hours: [PlainHour]) {
+  tab.click(css("summary"))
+  for index, hour in hours {
+    expect_sales_bars(tab, index, hour)
+    expect_walks_and_row(tab, index, hour)
+  }
+
+  for cart in 0..hours[0].places.size {
+    expect places_marked(tab, ".parked.seller-{sellers[cart]}")
+      == hours.map(hour => hour.places[cart] + 1)
+  }
+
+  expect places_marked(tab, "circle.best") == hours.map(hour => hour.best.0 + 1)
 }
 
 fn watch_day(address: Str, starting_places: [Int]) {
   tab = start_game(address)
-  var places = starting_places.list(), totals = List.filled(starting_places.size, 0)
+  var places = starting_places.list(), hours = List<PlainHour>()
+  var score = List<Text>.filled(places.size, "0")
   for hour in 0..8 {
-    expect scores(tab) == totals.map(total => "{total}")
-    for cart, cones in watch_hour(tab, hour, edit places) { totals[cart] += cones }
-    expect scores(tab) == totals.map(total => "{total}")
+    expect scores(tab) == score and tab.texts(css(".conditions strong")) == [clocks[hour]]
+    hours.push(watch_hour(tab, hour, places))
+    places = hours[hour].places
+    score = List.filled_by(places.size, cart => "{hours.sum(it => it.sales[cart])}")
+    expect scores(tab) == score
     tab.press("space")
   }
 
-  expect scores(tab) == totals.map(total => "{total}")
+  expect scores(tab) == score
+  expect_chart(tab, hours)
 }
 
 test "every turn at Gull Cove is shown as the model plays it" {

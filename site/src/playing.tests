@@ -69,3 +69,17 @@ pub fn play_day(tab: BrowserTab, places: [Int]) {
 pub fn commentary(tab: BrowserTab) -> Text { tab.texts(css(".commentary")).join("") }
 
 pub fn scores(tab: BrowserTab) -> List<Text> { tab.texts(css(".scores .total")) }
+
+pub fn number(tab: BrowserTab, selector: Str, attribute: Str) -> F64 {
+  tab.attribute(css(selector), attribute)?.to_float() else panic("{selector} has no {attribute}")
+}
+
+// Reads a place off the chart's axis, which has place 1 at 58 and place 24 at 388.
+fn place_at(x: F64) -> Int {
+  (1.0 + (x - 58.0) * 23.0 / 330.0).round().to_int_clamped(0, 99)
+}
+
+// The rows are 40 units high.
+pub fn places_marked(tab: BrowserTab, selector: Str) -> List<Int> {
+  List.filled_by(8, hour => place_at(number(tab, "{selector}[cy='{40 * hour + 20}']", "cx")))
+}

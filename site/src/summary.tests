@@ -1,6 +1,7 @@
 import ./helpers { carts_at }
 import ./hour { Standoff }
 import ./market { Lane, line_up }
+import ./model { plain_least_walking }
 
 // The rival can't move, so the carts stay in front of the lanes that are given.
 fn played(lanes: [Lane], place: Place, rivals_place: Place) -> HourSummary {
@@ -25,21 +26,13 @@ test "an empty beach has no walks" {
   expect hour.walks.average() == 0 and percent_of_best([hour]) == 100
 }
 
-test "the least walking is what trying every set of three places finds" (lanes: List<Lane>) {
+test "the least walking is what trying every set of places finds" (lanes: List<Lane>) {
+  set_time_limit(120s)
   few = lanes[..min(lanes.size, 8)]
-  var least = Int.max_value()
-  for a in 0..place_count {
-    for b in 0..a {
-      for c in 0..b {
-        total = few.sum(
-          lane => min(min((2 * a - lane).abs(), (2 * b - lane).abs()), (2 * c - lane).abs())
-        )
-        least = min(least, 10 * total)
-      }
-    }
+  for cart_count in 2..=4 {
+    expect least_walking(line_up(few), cart_count)
+      == plain_least_walking(few.map(lane => Int(lane)), cart_count)
   }
-
-  expect least_walking(line_up(few), 3) == least
 }
 
 test "the margin is against the best rival" {
