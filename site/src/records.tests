@@ -1,0 +1,91 @@
+import test_tabs { BrowserTab, css, open_tab }
+import ./playing { play_day, play_hour, scores, start_game }
+
+with test_tabs
+
+const spit = "/?beach=spit&day=3"
+
+// Each beach's stars and its best sales, as the menu of a new tab shows them.
+fn shown_records() -> List<Text> {
+  tab = open_tab("/")
+  shown = ["Gull Cove", "Pine Spit", "The Riviera"].map(beach => {
+    card = ".beach[aria-label='{beach}']"
+    stars = tab.count(css("{card} .earned"))
+    expect tab.name_of(css("{card} .record > span")) == "{stars} of 3 stars"
+    best = tab.texts(css("{card} .record")).join("")
+    if best.is_empty() { "{stars}" } else { "{stars} {best}" }
+  })
+
+  tab.close()
+  shown
+}
+
+// Plays a day at the spit, and returns the goals that its closing screen calls met.
+fn goals_met(places: [Int]) -> List<Text> {
+  tab = start_game(spit)
+  play_day(tab, places)
+  met = tab.texts(css(".goals .met"))
+  expect tab.count(css(".earned")) == met.size
+  tab.close()
+  met
+}
+
+test "a record has the stars of the best single day, and not those of several" {
+  set_time_limit(240s)
+  expect goals_met([1, 12, 16, 16, 12, 16, 11, 12]) == ["Park perfectly 4 times (5 of 8)"]
+  expect shown_records() == ["0", "1 Best: 206 cones", "0"]
+
+  expect goals_met([24, 8, 11, 23, 6, 13, 5, 10]) == ["Outsell every rival (234 to 222)"]
+  expect shown_records() == ["0", "1 Best: 234 cones", "0"]
+
+  expect goals_met([22, 9, 11, 13, 15, 14, 9, 6])
+    == ["Outsell every rival (342 to 154)", "Sell 85% of what you could have (88%)"]
+  expect shown_records() == ["0", "2 Best: 342 cones", "0"]
+}
+
+test "a draw is called a dead heat with that rival, and earns no star" {
+  set_time_limit(120s)
+  tab = start_game(spit)
+  play_day(tab, [1, 5, 21, 19, 1, 7, 9, 5])
+  expect scores(tab) == ["220", "192", "220"]
+  expect tab.texts(css("h2")) == ["It's a dead heat with Captain Cone."]
+  expect tab.count(css(".goals li")) == 3 and tab.count(css(".earned")) == 0
+  expect shown_records() == ["0", "0 Best: 220 cones", "0"]
+}
+
+// Plays up to the last press of the day.
+fn ready_to_close(address: Str, places: [Int]) -> BrowserTab {
+  tab = start_game(address)
+  play_day(tab, places[..7])
+  play_hour(tab, places[7])
+  tab
+}
+
+test "tabs that are playing at the same time don't lose each other's records" {
+  set_time_limit(240s)
+  better = ready_to_close(spit, [22, 9, 11, 13, 15, 14, 9, 6])
+  worse = ready_to_close(spit, [24, 8, 11, 23, 6, 13, 5, 10])
+  cove = ready_to_close("/?day=3", [1, 1, 1, 1, 1, 1, 1, 1])
+  for tab in [better, cove, worse] { tab.click("Close up") }
+
+  stars = cove.count(css(".earned"))
+  expect shown_records() == ["{stars} Best: {scores(cove)[0]} cones", "2 Best: 342 cones", "0"]
+}
+
+test "a day that's left before closing sets no record" {
+  set_time_limit(120s)
+  tab = ready_to_close(spit, [22, 9, 11, 13, 15, 14, 9, 6])
+  tab.click("Choose a beach")
+  tab.click("Leave")
+  expect shown_records() == ["0", "0", "0"]
+}
+
+test "records that can't be read count as none, and the next day is still saved" {
+  set_time_limit(120s)
+  tab = open_tab("/")
+  tab.store(:local, "records", `{"spit":"lots"`)
+  tab.close()
+  expect shown_records() == ["0", "0", "0"]
+  _ = goals_met([24, 8, 11, 23, 6, 13, 5, 10])
+  expect shown_records() == ["0", "1 Best: 234 cones", "0"]
+}
