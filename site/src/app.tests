@@ -11,6 +11,18 @@ test "the hotel's morning shadow leans to the right" {
     == "816.0,250.0 1056.0,250.0 1315.2,490.0 1075.2,490.0"
 }
 
+test "by 5 pm the shadow is longer, and leans to the left" {
+  set_time_limit(120s)
+  tab = start_game()
+  play_day(tab, [1, 1, 1, 1, 1, 1, 1])
+  await_button(tab, "Brake!")
+
+  // Its 9.6 rows lean by 1.8 lanes each.
+  expect tab.attribute(css(".shadows polygon"), "points")
+    == "816.0,250.0 1056.0,250.0 641.3,538.0 401.3,538.0"
+  expect tab.is_visible("Mild, tide coming in")
+}
+
 test "the morning crowd is on the sand, and each towel has the color of a cart" {
   tab = open_tab("/")
   expect tab.count(css(".person")) == 56 and tab.count(css(".cart")) == 2
@@ -69,4 +81,15 @@ test "a day can be played by touch, and its chart fits a phone" {
 test "random use breaks nothing" {
   set_time_limit(120s)
   start_game().run_random_steps(60)
+}
+
+// The other tests know a seller's things by their class, and can't see what color that makes them.
+const style_sheet: [u8] = embed "../style.css"
+
+test "the style sheet gives each seller a color of its own" {
+  lines = style_sheet.utf8_lossy().lines().map(line => copy line)
+  colors = ["you", "nonna", "captain", "zippy"].flat_map(
+    seller => lines.filter_map(line => copy line.strip_prefix(".seller-{seller} \{ --seller: "))
+  )
+  expect colors.size == 4 and Set.of(colors).size == 4
 }

@@ -1,17 +1,23 @@
 import ./market { lane_count }
 
+fn expect_dry_spots_of_their_own(day: Day) {
+  for hour, people in day.crowds {
+    weather = day.weather(F64(hour))
+    expect people.all(person => weather.is_dry(person.spot))
+    expect Set.of(people.map(person => person.spot)).size == people.size
+  }
+}
+
 test "everyone has a dry spot to themselves, on every beach and at every tide" {
   set_time_limit(120s)
   for beach in Beach.all {
-    for number in 1..=tide_hours {
-      day = Day(beach, number)
-      for hour, people in day.crowds {
-        weather = day.weather(F64(hour))
-        expect people.all(person => weather.is_dry(person.spot))
-        expect Set.of(people.map(person => person.spot)).size == people.size
-      }
-    }
+    for number in 1..=tide_hours { expect_dry_spots_of_their_own(Day(beach, number)) }
   }
+}
+
+test "so they do on any day that a link can name" (beach: Beach, number: DayNumber) {
+  set_time_limit(120s)
+  expect_dry_spots_of_their_own(Day(beach, number))
 }
 
 test "a day's number decides its crowd" {

@@ -42,8 +42,7 @@ pub fn plain_options(lanes: [Int], places: [Int], rival: Int, reach: Int) -> Lis
 pub fn plain_reply(lanes: [Int], places: [Int], rival: Int, reach: Int) -> Int {
   plain_options(lanes, places, rival, reach)
     .map(((place, cones)) => (-cones, (place - places[rival]).abs(), place))
-    .sorted()[0]
-    .2
+    .sorted()[0].2
 }
 
 // Where the carts are once every rival has replied.

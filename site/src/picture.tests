@@ -20,11 +20,15 @@ const clocks: List<Text> = ["10 am", "11 am", "noon", "1 pm", "2 pm", "3 pm", "4
 // Lanes are 24 units apart, and the first is at 48.
 fn lane_at(x: F64) -> Int { ((x - 48.0) / 24.0).round().to_int_clamped(-9, 99) }
 
+// Reads each towel's lane, and checks that its foot, 14 units below its middle, is out of the sea.
 fn towel_lanes(tab: BrowserTab) -> List<Int> {
-  List.filled_by(
-    tab.count(css(".towel")),
-    i => lane_at(position(tab, ".towel:nth-child({i + 1})").0),
-  )
+  sea = tab.attribute(css(".sea"), "d") else ""
+  List.filled_by(tab.count(css(".towel")), i => {
+    (x, y) = position(tab, ".towel:nth-child({i + 1})")
+    shore = sea.cut_text(" L {x.to_fixed(0)} ").1?.cut(' ').0.to_float() else panic("no shore")
+    expect y + 14.0 < shore
+    lane_at(x)
+  })
 }
 
 // Waits for the line under the beach to change, so that no turn can go by unseen.
@@ -190,6 +194,18 @@ fn expect_sales_bars(tab: BrowserTab, index: Int, hour: PlainHour) {
   }
 }
 
+// A stroke for each lane that has anyone in it, which rises by 4 units for each person.
+fn expect_crowd_strokes(tab: BrowserTab, index: Int, hour: PlainHour) {
+  var path = ""
+  for lane in 0..47 {
+    heads = hour.lanes.count(other => other == lane)
+    x = (58.0 + 330.0 * F64(lane) / 46.0).round_to(1)
+    if heads > 0 { path.add("M{x} {40 * index + 38}v{-4 * heads}") }
+  }
+
+  expect tab.count(css(".heads[d='{path}']")) == 1
+}
+
 // The walks' panel and the table's row.
 fn expect_walks_and_row(tab: BrowserTab, index: Int, hour: PlainHour) {
   walks = plain_walks(hour.lanes, hour.places)
@@ -214,12 +230,16 @@ fn expect_chart(tab: BrowserTab, hours: [PlainHour]) {
   tab.click(css("summary"))
   for index, hour in hours {
     expect_sales_bars(tab, index, hour)
+    expect_crowd_strokes(tab, index, hour)
     expect_walks_and_row(tab, index, hour)
   }
 
   for cart in 0..hours[0].places.size {
-    expect places_marked(tab, ".parked.seller-{sellers[cart]}")
-      == hours.map(hour => hour.places[cart] + 1)
+    dots = ".parked.seller-{sellers[cart]}"
+    expect places_marked(tab, dots) == hours.map(hour => hour.places[cart] + 1)
+    rows = List.filled_by(8, index => 40 * index + 20)
+    expect tab.attribute(css(".trail.seller-{sellers[cart]}"), "points")
+      == rows.map(y => "{number(tab, "{dots}[cy='{y}']", "cx")},{y}").join(" ")
   }
 
   expect places_marked(tab, "circle.best") == hours.map(hour => hour.best.0 + 1)
@@ -231,6 +251,7 @@ fn watch_day(address: Str, starting_places: [Int]) {
   var score = List<Text>.filled(places.size, "0")
   for hour in 0..8 {
     expect scores(tab) == score and tab.texts(css(".conditions strong")) == [clocks[hour]]
+    expect tab.name_of(css(".pips")) == "Hour {hour + 1} of 8"
     hours.push(watch_hour(tab, hour, places))
     places = hours[hour].places
     score = List.filled_by(places.size, cart => "{hours.sum(it => it.sales[cart])}")
