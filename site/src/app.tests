@@ -29,6 +29,13 @@ test "the morning crowd is on the sand, and each towel has the color of a cart" 
   expect tab.count(css(".towel.seller-you")) + tab.count(css(".towel.seller-nonna")) == 56
 }
 
+test "the places are numbered from 1, each under its own bay" {
+  tab = open_tab("/")
+  for place in 1..=24 {
+    expect tab.attribute(css(".place-number", text: "{place}"), "x") == "{48 * place}"
+  }
+}
+
 test "muting is remembered, and M undoes it" {
   tab = open_tab("/")
   tab.click("Mute")

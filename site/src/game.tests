@@ -75,6 +75,23 @@ test "a double press brakes once, and doesn't run on into the next hour" {
   expect tab.is_visible("11 am") and scores(tab) == ["32", "24"]
 }
 
+test "once the cart has parked, a press on the beach can't play another hour" {
+  set_time_limit(120s)
+  tab = start_game()
+  roll_to(tab, 12)
+  tab.press("space")
+  for button in ["Braking…", "Skip ahead", "Selling…", "Next hour", "Get ready…"] {
+    if button == "Get ready…" { tab.press("space") }
+    await_button(tab, button)
+    tab.click(role(:img, "The beach"))
+    expect tab.texts(css("#press")) == [button]
+  }
+
+  await_button(tab, "Brake!")
+  expect tab.is_visible("11 am") and scores(tab) == ["32", "24"]
+  expect place_of(tab, "nonna") == 14
+}
+
 test "a key or a mouse button that's held down counts as one press" {
   set_time_limit(120s)
   tab = start_game()
@@ -99,10 +116,13 @@ test "a key or a mouse button that's held down counts as one press" {
 }
 
 test "skipping the rivals' turns changes nothing but the wait" {
+  set_time_limit(120s)
   tab = start_game()
   roll_to(tab, 12)
   tab.press("space")
-  wait(700ms)
+
+  // Nonna is weighing her places at the first of these, and moving at the second.
+  wait(each(700ms, 1700ms))
   tab.click("Skip ahead")
   expect commentary(tab) == "Everyone walks to the nearest cart."
   wait(1500ms)

@@ -19,6 +19,13 @@ test "a link opens its beach and its day" {
   expect commentary(tab) == "It's day 77 at The Riviera. Here we go!"
 }
 
+test "choosing another beach keeps the link's day" {
+  tab = open_tab("/?beach=riviera&day=77")
+  tab.click("Pine Spit")
+  tab.click("Start the day")
+  expect commentary(tab) == "It's day 77 at Pine Spit. Here we go!"
+}
+
 test "a broken link opens the first beach" {
   tab = open_tab(each("/?beach=moon&day=0", "/?day=10000", "/?day=soon"))
   tab.click("Start the day")

@@ -1,13 +1,14 @@
 // These play a whole day on each beach, and compare every turn and then the closing chart with the
 // plain model. It gets its crowd from the towels on the screen, so no figure here depends on how
 // the crowd is tuned.
-import test_tabs { BrowserTab, becomes_true, css }
+import test_tabs { BrowserTab, becomes_true, css, wait }
 import ./model {
   plain_choices, plain_hindsight, plain_least_walking, plain_options, plain_reply, plain_sales,
   plain_walks, with_cart_at,
 }
 import ./playing {
-  await_button, commentary, number, place_of, places_marked, position, roll_to, scores, start_game,
+  await_button, commentary, number, place_at, place_of, places_marked, position, roll_to, scores,
+  start_game,
 }
 
 with test_tabs
@@ -59,21 +60,25 @@ fn expect_beach(tab: BrowserTab, lanes: [Int], places: [Int]) {
 fn expect_reaches(tab: BrowserTab, places: [Int]) {
   expect tab.count(css(".reach")) == places.size - 1
   for rival in 1..places.size {
-    line = css(".reach.seller-{sellers[rival]} line")
+    track = ".reach.seller-{sellers[rival]}"
     (place, reach) = (places[rival] + 1, reaches[rival - 1])
-    expect tab.attribute(line, "x1") == "{48 * max(place - reach, 1) - 16}"
-    expect tab.attribute(line, "x2") == "{48 * min(place + reach, 24) + 16}"
+    (from, to) = (48 * max(place - reach, 1) - 16, 48 * min(place + reach, 24) + 16)
+    expect tab.attribute(css("{track} line"), "x1") == "{from}"
+    expect tab.attribute(css("{track} line"), "x2") == "{to}"
+    expect [from, to].all(x => tab.count(css("{track} circle[cx='{x}']")) == 1)
   }
 }
 
 fn most_of(options: [(Int, Int)]) -> Int { options.map(it => it.1).max() else panic("no places") }
 
+// The best tiles are marked, and the others are filled in proportion, out of 33 units.
 fn expect_tiles(tab: BrowserTab, cart: Int, options: [(Int, Int)]) {
   expect tab.count(css(".tiles")) == 1
   expect tab.texts(css(".tiles.seller-{sellers[cart]} .tile")) == options.map(it => "{it.1}")
   for i, (place, cones) in options {
     shading = if cones == most_of(options) { ".best" } else { ":not(.best)" }
-    tile = css(".tile{shading}:nth-child({i + 1})")
+    level = ".level[height='{33 * cones / max(most_of(options), 1)}']"
+    tile = css(".tile{shading}:nth-child({i + 1}):has({level})")
     expect tab.attribute(tile, "transform") == "translate({48 * (place + 1)} 196)"
   }
 }
@@ -149,7 +154,11 @@ fn choose_place(hour: Int, places: [Int], options: [(Int, Int)]) -> Int {
 data PlainHour { lanes: List<Int>, places: List<Int>, sales: List<Int>, best: (Int, Int) }
 
 fn watch_hour(tab: BrowserTab, hour: Int, places_before: [Int]) -> PlainHour {
+  // No cart moves between hours, and the player's sets off from where it stood.
+  for cart, place in places_before { expect place_of(tab, sellers[cart]) == place + 1 }
   await_button(tab, "Brake!")
+  expect place_of(tab, "you") == places_before[0] + 1
+
   (lanes, score_before) = (towel_lanes(tab), scores(tab))
   options = plain_hindsight(lanes, places_before, reaches[..places_before.size - 1])
   var places = with_cart_at(places_before, 0, choose_place(hour, places_before, options))
@@ -189,6 +198,9 @@ fn expect_sales_bars(tab: BrowserTab, index: Int, hour: PlainHour) {
   scale = scale_of(tab, "Cones sold")
   for cart, cones in hour.sales {
     bar = ".sold.seller-{sellers[cart]} rect[y='{40 * index + 8}']"
+
+    // A bar for 2 cones is too narrow for a label.
+    expect tab.texts(css("{bar} + text")) == if cones > 2 { ["{cones}"] } else { [] }
     expect is_near(number(tab, bar, "x"), 58.0 + scale * F64(hour.sales[..cart].sum()))
     expect is_near(number(tab, bar, "width"), scale * F64(cones))
   }
@@ -226,8 +238,26 @@ fn expect_walks_and_row(tab: BrowserTab, index: Int, hour: PlainHour) {
       + "{mean} m {least} m {longest} m"
 }
 
+// The words and the axis that say which figure is which.
+fn expect_labels(tab: BrowserTab, cart_count: Int) {
+  for cart in 0..cart_count {
+    expect tab.texts(css(".scores .seller-{sellers[cart]} .name")) == [titles[cart]]
+    expect tab.texts(css("figcaption span:has(.scoop.seller-{sellers[cart]})")) == [titles[cart]]
+  }
+
+  expect tab.texts(css("thead th"))
+    == ["Hour"]
+      + titles[..cart_count].list()
+      + ["Your best place", "Average walk", "Least possible", "Longest walk"]
+  for place in [1, 6, 12, 18, 24] {
+    mark = css("svg[aria-label='Where the carts parked'] .tick", text: "{place}")
+    expect place_at(tab.attribute(mark, "x")?.to_float() else 0.0) == place
+  }
+}
+
 fn expect_chart(tab: BrowserTab, hours: [PlainHour]) {
   tab.click(css("summary"))
+  expect_labels(tab, hours[0].places.size)
   for index, hour in hours {
     expect_sales_bars(tab, index, hour)
     expect_crowd_strokes(tab, index, hour)
@@ -261,6 +291,14 @@ fn watch_day(address: Str, starting_places: [Int]) {
 
   expect scores(tab) == score
   expect_chart(tab, hours)
+
+  // The challenge's link and a replay both lead back to this same day.
+  wait(1s)
+  tab.click("Challenge a friend")
+  expect (tab.copied() else "").ends_with(address)
+  tab.click("Replay this day")
+  await_button(tab, "Brake!")
+  expect towel_lanes(tab) == hours[0].lanes
 }
 
 test "every turn at Gull Cove is shown as the model plays it" {

@@ -75,7 +75,7 @@ pub fn number(tab: BrowserTab, selector: Str, attribute: Str) -> F64 {
 }
 
 // Reads a place off the chart's axis, which has place 1 at 58 and place 24 at 388.
-fn place_at(x: F64) -> Int {
+pub fn place_at(x: F64) -> Int {
   (1.0 + (x - 58.0) * 23.0 / 330.0).round().to_int_clamped(0, 99)
 }
 
