@@ -35,34 +35,63 @@ The page is written in Stet, whose pages are experimental. It has only been trie
   one at a time, and don't plan for later turns or hours. Nonna Pia reaches 3 places, Captain Cone 2
   and Zippy 5. They may pass other carts. Of equally good places, a rival takes the nearest and then
   the left one.
+- **A day earns up to three stars:** for outselling every rival, for selling 85% of what each hour's
+  best place would have, and for parking at a best place 4 times. A draw isn't a win.
+- **A beach's record is the most stars, and the most cones, of any one day.** The two may come from
+  different days. A day counts once you've closed up.
 
 ## What's proved
 
-These hold for any crowd and any number of carts.
+These hold for any crowd, and for any number of carts that a beach can have. They're about the rules'
+files, and no proof says what the page draws.
 
-- No two carts are in the same place, after any turn. Braking gives you the nearest free place to
-  the one that you braked for, and no rival moves you off it. (`boardwalk.stet`, `hour.stet`)
+- No two carts are in the same place, after any turn. Given the place that you brake for and your
+  heading, you get the nearest free place, and of two the one ahead. That moves no rival, and no
+  rival moves you off it. (`boardwalk.stet`, `hour.stet`)
 - Everyone in an hour's crowd makes one purchase, from the nearest cart, and their walk is the
-  distance to it. Ties split as above. The hour's sales add up to the size of the crowd.
-  (`market.stet`, `crowd.stet`)
+  distance to it. Of the people halfway between two neighboring carts, the left one gets as many as
+  the right or one more. The hour's sales add up to the size of the crowd, and a cart's total over
+  any hours is the purchases made from it. (`market.stet`, `crowd.stet`, `day.stet`)
 - A rival ends its turn on a free place within its reach, and no other such place would win it more
-  of this hour's crowd, with the other carts where they are at that turn. It moves only if it gains.
-  (`rivals.stet`, `hour.stet`, `day.stet`)
-- No free place would have sold you more in an hour than the one that's named as your best.
-  (`hour.stet`)
-- Given the totals, you win just when you've outsold every rival. (`summary.stet`)
+  of this hour's crowd, with the other carts where they are at that turn. Of equally good places it
+  takes the nearest and then the left one, so it moves only if it gains. Its reach is the one in the
+  sellers' table. (`rivals.stet`, `hour.stet`, `day.stet`)
+- Each hour starts with the carts where the last one left them. Parking changes neither the day's
+  crowds nor an earlier hour, and is refused only at a rival's place or after closing. (`day.stet`)
+- The lists behind the tiles have each open place once, with what it would sell. A rival's list has
+  the place that it took, and none that's better. No free place would have sold you more in an hour
+  than the one that's named as your best. (`rivals.stet`, `hour.stet`)
+- Given the totals, you win just when you've outsold every rival, and draw just when you've matched
+  the best of them. A margin is the gap to the best of them. (`summary.stet`)
+- Given the totals and each hour's sales and best place, a day is worth a star for each goal that it
+  meets. Adding a day to a record leaves the greater stars and the greater cones, and never a sum.
+  (`stars.stet`)
+
+The compiler also checks that only closing a day calls `records.add`. (`app.stet`)
+
+## What's checked at run time
+
+A beach's carts start in different places, there's a reach for each rival, and an hour's summary
+never has you selling more than your best place would. The page also has to ask about a rival that
+exists. Breaking one of these would be a panic.
 
 ## What's only tested
 
-- Which of several equally good places a rival takes, and which of two equally near ones you get.
-  Whole hours are compared with a separate, plain model on generated crowds.
-- That each rival is given the reach that's listed above.
+- That the page hands the rules the right hour, rival, heading and totals, and draws their answers.
+  `picture.tests` plays a whole day on each beach. It compares every turn, and then the chart and
+  its table, with a plain model that shares no code with the rules (`model.tests`). The rules are
+  compared with that model on generated crowds too.
+- Which place a rolling cart brakes for, since its position is a float.
+- That the reaches in the sellers' table are 3, 2 and 5.
 - The crowd: everyone has a dry spot of their own, and people follow the shade and the tide.
-- The day's totals, the averages, the least possible walk, the stars and the saving of records.
-- Everything on the screen. Page tests play whole days, and read back the scores, tiles, chart and
-  table. They also try double presses, held keys, leaving mid-turn, broken links and small windows.
+- Gathering each hour's figures for the chart and the stars, the averages, and the least possible
+  walk, which is compared with trying every set of two, three or four places.
+- The words of the headline, and the saving of records. `records.tests` has a draw, days of few
+  stars, several tabs at once, and storage that can't be read.
+- Double presses, held keys, leaving mid-turn, broken links and small windows.
 
-No test listens to the bells.
+No test listens to the bells or looks at pixels. The tests know a seller's things by their class, and
+check that the style sheet gives each seller a different color.
 
 ## The code
 
