@@ -71,6 +71,16 @@ test "the beach and the big button fit the window together, on a phone or a lapt
   }
 }
 
+test "in a short window, starting the day doesn't scroll the boardwalk out of sight" {
+  set_time_limit(120s)
+  (width, height) = each((568, 320), (850, 560))
+  tab = open_tab("/?beach=riviera&day=3")
+  tab.resize(width, height)
+  tab.click("Start the day")
+  expect is_in_window(tab, css(".stage"), width, height)
+  expect is_in_window(tab, css("#press"), width, height)
+}
+
 test "a day can be played by touch, and its chart fits a phone" {
   set_time_limit(120s)
   tab = start_game("/?beach=riviera&day=3")
