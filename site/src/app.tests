@@ -1,5 +1,5 @@
 import test_tabs { BrowserTab, css, open_tab }
-import ./playing { await_button, commentary, play_day, roll_to, start_game }
+import ./playing { await_button, commentary, is_inside, play_day, roll_to, start_game }
 
 with test_tabs
 
@@ -46,11 +46,7 @@ test "muting is remembered, and M undoes it" {
 }
 
 fn is_in_window(tab: BrowserTab, target: Str, width: Int, height: Int) -> Bool {
-  box = tab.bounding_box(target)
-  box.x >= 0.0
-    and box.x + box.width <= F64(width)
-    and box.y >= 0.0
-    and box.y + box.height <= F64(height)
+  is_inside(tab.bounding_box(target), width, height)
 }
 
 test "the beach and the big button fit the window together, on a phone or a laptop" {

@@ -1,5 +1,5 @@
 // Steps and readings that the page tests share.
-import test_tabs { BrowserTab, becomes_true, css, open_tab, wait }
+import test_tabs { BoundingBox, BrowserTab, becomes_true, css, open_tab, wait }
 
 // Opens a game in which the cart is already rolling.
 pub fn start_game(address: Str = "/?day=3") -> BrowserTab {
@@ -69,6 +69,13 @@ pub fn play_day(tab: BrowserTab, places: [Int]) {
 pub fn commentary(tab: BrowserTab) -> Text { tab.texts(css(".commentary")).join("") }
 
 pub fn scores(tab: BrowserTab) -> List<Text> { tab.texts(css(".scores .total")) }
+
+pub fn is_inside(box: BoundingBox, width: Int, height: Int) -> Bool {
+  box.x >= 0.0
+    and box.x + box.width <= F64(width)
+    and box.y >= 0.0
+    and box.y + box.height <= F64(height)
+}
 
 pub fn number(tab: BrowserTab, selector: Str, attribute: Str) -> F64 {
   tab.attribute(css(selector), attribute)?.to_float() else panic("{selector} has no {attribute}")

@@ -1,0 +1,47 @@
+// A brake is timed by eye, so the player has to see the whole beach and the button at once.
+import random
+import test_tabs { BrowserTab, css }
+import ./playing { commentary, is_inside, play_hour, start_game }
+
+with test_tabs
+
+// README.md promises every window that's at least one of these sizes.
+const smallest_windows: List<(Int, Int)> = [(320, 520), (560, 280)]
+
+// Layouts change at small sizes, so most of the windows are drawn from near the smallest.
+fn windows() -> List<(Int, Int)> {
+  var rng = random.new(1), sizes = copy smallest_windows
+  for (width, height) in smallest_windows {
+    for spread in [100, 300, 500, 1500] {
+      for _ in 0..15 {
+        sizes.push((width + rng.below(2 * spread), height + rng.below(spread)))
+      }
+    }
+  }
+
+  sizes
+}
+
+fn is_playable(tab: BrowserTab, width: Int, height: Int) -> Bool {
+  tab.resize(width, height)
+  boxes = tab.bounding_boxes(css("main > header, .tools, .stage svg, .scores, .commentary, #press"))
+  [_, _, beach, _, _, _] = boxes else return false
+
+  // Shrinking the beach to a stamp would be no way to fit it in.
+  boxes.all(box => is_inside(box, width, height))
+    and beach.width >= max(300.0, F64(min(width, 2 * height)) * 0.6)
+}
+
+test "in any window, the beach, the scores and the big button all show without scrolling" {
+  set_time_limit(240s)
+
+  // The Riviera has the most scores, and the first hour's review is the longest remark.
+  tab = start_game("/?beach=riviera&day=3")
+  if each(false, true) {
+    play_hour(tab, 8)
+    expect commentary(tab).starts_with("You sold 16 cones. Perfect!")
+  }
+
+  unplayable = windows().filter(((width, height)) => not is_playable(tab, width, height))
+  expect unplayable == []
+}
