@@ -16,6 +16,9 @@ A day's number decides its tide and its crowd, so a link such as `?beach=spit&da
 the same day. The browser keeps your stars, your best sales, your pace and the sound setting. It
 doesn't keep a day that's in progress.
 
+During play, the beach and the controls all show without scrolling in any window that's at least 320
+by 520 pixels, or 560 by 280.
+
     stet run --watch    # serves it at http://127.0.0.1:8080
     stet prove          # proves the claims
     stet test           # runs the tests, some of them in Chromium
@@ -88,7 +91,8 @@ exists. Breaking one of these would be a panic.
   walk, which is compared with trying every set of two, three or four places.
 - The words of the headline, and the saving of records. `records.tests` has a draw, days of few
   stars, several tabs at once, and storage that can't be read.
-- Double presses, held keys, leaving mid-turn, broken links and small windows.
+- Double presses, held keys, leaving mid-turn and broken links.
+- That play fits the window, which `layout.tests` tries at 122 sizes.
 
 No test listens to the bells or looks at pixels. The tests know a seller's things by their class, and
 check that the style sheet gives each seller a different color.

@@ -25,7 +25,7 @@ main {
 .stage .can-brake { cursor: pointer; touch-action: none; }
 
 main > header { display: flex; flex-wrap: wrap; gap: 0.25rem 1.5rem; align-items: center; }
-h1 { margin: 0 auto 0 0; color: var(--primary-text); font-size: clamp(1.1rem, 5vw, 1.6rem); font-weight: 800; }
+h1 { margin: 0 auto 0 0; color: var(--primary-text); font-size: clamp(0.9rem, 4.6vw, 1.6rem); font-weight: 800; }
 
 .pitch { margin: 0; font-size: 1rem; }
 .tools { display: flex; }
@@ -40,13 +40,17 @@ h1 { margin: 0 auto 0 0; color: var(--primary-text); font-size: clamp(1.1rem, 5v
 }
 
 /* The words keep their room, so that the clock doesn't shift as the weather changes. */
-@media (width >= 860px) {
+@media (width >= 900px) {
   .weather { min-width: 11.5em; }
 }
 
-@media (width < 860px) {
+@media (width < 900px) {
   main > header { column-gap: 0; }
   .conditions { order: 1; width: 100%; }
+
+  /* The controls are stacked here, and with the header they take 22.5rem of the window's height. */
+  main:has(.dock) { --widest-beach: max(18rem, (100dvh - 22.5rem) * 2.07); }
+  .stage { justify-self: center; width: min(100% + 2 * var(--bleed, 0px), var(--widest-beach, 100vw)); }
 }
 
 .conditions { display: flex; gap: 0.75rem; align-items: center; margin: 0; font-size: 1rem; }
@@ -72,15 +76,23 @@ button.big {
 /* An upright phone gives the beach its whole width. */
 @media (width < 640px) {
   .conditions { gap: 0.5rem; font-size: 0.85rem; white-space: nowrap; }
-  .stage { margin-inline: -1rem; border-radius: 0; }
+  main { --bleed: 1rem; }
+  .stage { border-radius: 0; }
 }
 
-/* On a phone that's on its side, the controls go beside the beach. */
-@media (height < 520px) and (width >= 640px) {
-  main { width: 100%; padding: 0.25rem 0.75rem; gap: 0.25rem 0.75rem; }
-  main:has(.stage) { grid-template-columns: minmax(0, calc((100dvh - 3.5rem) * 2.07)) minmax(11rem, 1fr); align-items: start; }
+/* In a short, wide window, such as a phone on its side, the controls go beside the beach. */
+@media (height < 640px) and (width >= 520px) and (orientation: landscape) {
+  main { padding: 0.25rem 0.75rem; gap: 0.25rem 0.75rem; }
+  main:has(.stage) { width: 100%; grid-template-columns: minmax(0, calc((100dvh - 3.5rem) * 2.07)) minmax(11rem, 1fr); align-items: start; }
   main > header { grid-column: 1 / -1; flex-wrap: nowrap; column-gap: 0.75rem; }
-  h1 { font-size: 1.1rem; white-space: nowrap; }
-  .conditions, .pitch { order: 0; width: auto; font-size: 0.85rem; line-height: 1.15; }
+  .stage { width: auto; justify-self: stretch; }
+  h1 { font-size: clamp(0.9rem, 2.5vw, 1.6rem); white-space: nowrap; }
+  .conditions, .pitch { order: 0; width: auto; font-size: 0.85rem; line-height: 1.15; white-space: normal; }
+  .conditions strong { white-space: nowrap; }
   button.big { min-width: 0; min-height: 3.25rem; font-size: 1.1rem; }
+}
+
+/* The narrowest of those have room for the clock or its pips, and not both. */
+@media (orientation: landscape) and (width < 640px) {
+  .pips { display: none; }
 }

@@ -8,14 +8,14 @@
 
 .commentary { margin: 0; font-size: 1.05rem; line-height: 1.4; text-wrap: pretty; }
 
-@media (width < 860px) {
+@media (width < 900px) {
   .dock { grid-template-columns: minmax(0, 1fr); }
 
   /* The room is kept, so that the button stays under the thumb whatever is said. */
   .commentary { min-height: 4lh; }
 }
 
-@media (height < 520px) and (width >= 640px) {
+@media (height < 640px) and (width >= 520px) and (orientation: landscape) {
   .dock { grid-template: auto 1fr auto / minmax(0, 1fr); gap: 0.4rem; align-self: stretch; }
-  .commentary { min-height: 6lh; font-size: 0.8rem; }
+  .commentary { min-height: 5lh; font-size: 0.8rem; line-height: 1.25; }
 }

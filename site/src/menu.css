@@ -34,9 +34,12 @@
   .menu, .beaches { grid-template-columns: minmax(0, 1fr); }
 }
 
-@media (height < 520px) and (width >= 640px) {
+@media (height < 640px) and (width >= 520px) and (orientation: landscape) {
   .menu, .beaches { grid-template-columns: minmax(0, 1fr); gap: 0.35rem; }
   .beach { padding: 0.2rem 0.5rem; }
-  .beach .blurb, .pace span { display: none; }
   .pace button { padding-inline: 0.4rem; font-size: 0.8rem; }
+}
+
+@media (height < 520px) and (width >= 520px) {
+  .beach .blurb, .pace span { display: none; }
 }

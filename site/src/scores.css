@@ -14,13 +14,13 @@
 .name { font-size: 0.85rem; font-weight: 600; }
 .total { font: 800 1.7rem/1.15 var(--font-heading); font-variant-numeric: tabular-nums; }
 
-@media (width < 860px) {
+@media (width < 900px) {
   .scores { width: 100%; }
   .scores li { min-width: 0; padding-inline: 0.45rem; }
   .name { font-size: 0.75rem; }
 }
 
-@media (height < 520px) and (width >= 640px) {
+@media (height < 640px) and (width >= 520px) and (orientation: landscape) {
   .scores { flex-wrap: wrap; gap: 0.25rem; }
   .scores li { flex-basis: 40%; min-width: 0; padding: 0.15rem 0.4rem; border-top-width: 3px; }
   .name { font-size: 0.7rem; }
