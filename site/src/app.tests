@@ -45,6 +45,14 @@ test "muting is remembered, and M undoes it" {
   expect tab.is_visible("Mute")
 }
 
+test "holding M down mutes the bells, and doesn't turn them on again" {
+  tab = open_tab("/")
+  tab.key_down("m")
+  tab.key_repeat("m")
+  tab.key_up("m")
+  expect tab.is_visible("Unmute")
+}
+
 fn is_in_window(tab: BrowserTab, target: Str, width: Int, height: Int) -> Bool {
   is_inside(tab.bounding_box(target), width, height)
 }
