@@ -1,0 +1,28 @@
+import test_tabs { BrowserTab, open_tab, wait }
+import ./playing { play_hour, start_game }
+
+with test_tabs
+
+// The beach is left out, since the cart rolls on by itself.
+fn words_and_controls(tab: BrowserTab) -> List<Text> {
+  tab.screen().lines().map(line => copy line).filter(line => not line.starts_with("(The beach)"))
+}
+
+test "however long a shortcut is held, its repeats do nothing" {
+  set_time_limit(240s)
+  moment = each("choosing", "rolling", "reviewing")
+  tab = if moment == "choosing" { open_tab("/") } else { start_game() }
+  tab.set_frame_rate(4)
+  if moment == "reviewing" { play_hour(tab, 24) }
+
+  key = each(all.map(command => command.keys))
+  tab.key_down(key)
+
+  // By now the game is waiting for its next press.
+  wait(5s)
+  after_one_press = words_and_controls(tab)
+  for _ in 0..3 {
+    tab.key_repeat(key)
+    expect words_and_controls(tab) == after_one_press
+  }
+}
