@@ -48,8 +48,11 @@ view Page() {
 }
 
 fn press_key(event: KeyEvent) {
-  // A key that's held down would otherwise run through the whole day.
-  if event.repeat and event.key is " " | "Enter" { return event.prevent_default() }
+  // A key that's held down counts once. The browser would also keep pressing the focused button.
+  if event.repeat {
+    if event.key is " " | "Enter" { event.prevent_default() }
+    return
+  }
 
   match @listener.press(event, keys.available(game.is_playing)) {
     some(:press) => game.press()
