@@ -59,11 +59,14 @@ files, and no proof says what the page draws.
   of this hour's crowd, with the other carts where they are at that turn. Of equally good places it
   takes the nearest and then the left one, so it moves only if it gains. Its reach is the one in the
   sellers' table. (`rivals.stet`, `hour.stet`, `day.stet`)
-- Each hour starts with the carts where the last one left them. Parking changes neither the day's
-  crowds nor an earlier hour, and is refused only at a rival's place or after closing. (`day.stet`)
+- A day starts with nothing sold, and each hour with the carts where the last one left them. Parking
+  changes neither the day's crowds nor an earlier hour, and is refused only at a rival's place or
+  after closing. (`day.stet`)
 - The lists behind the tiles have each open place once, with what it would sell. A rival's list has
   the place that it took, and none that's better. No free place would have sold you more in an hour
   than the one that's named as your best. (`rivals.stet`, `hour.stet`)
+- An hour's figures for the chart and the stars are that hour's own: its sales, the places that they
+  were made from, your best place, and the total and the longest walk. (`summary.stet`)
 - Given the totals, you win just when you've outsold every rival, and draw just when you've matched
   the best of them. A margin is the gap to the best of them. (`summary.stet`)
 - Given the totals and each hour's sales and best place, a day is worth a star for each goal that it
@@ -87,8 +90,8 @@ exists. Breaking one of these would be a panic.
 - Which place a rolling cart brakes for, since its position is a float.
 - That the reaches in the sellers' table are 3, 2 and 5.
 - The crowd: everyone has a dry spot of their own, and people follow the shade and the tide.
-- Gathering each hour's figures for the chart and the stars, the averages, and the least possible
-  walk, which is compared with trying every set of two, three or four places.
+- The chart's count of the people in each lane, its averages, the whole day's walk, and the least
+  possible walk, which is compared with trying every set of two, three or four places.
 - The words of the headline, and the saving of records. `records.tests` has a draw, days of few
   stars, several tabs at once, and storage that can't be read.
 - Double presses, held keys, leaving mid-turn and broken links.

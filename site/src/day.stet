@@ -36,6 +36,8 @@ pub type Day {
   }
 
 pub fn Day.new(beach: Beach, number: DayNumber) -> Day {
+  claim result.beach == beach and result.number == number and result.hours.is_empty()
+
   var rng = random.stream(number, Int(beach))
   var crowds = List<List<Sunbather>>(), people = List<Sunbather>()
   for hour in 0..hour_count {

@@ -122,6 +122,19 @@ pub fn Hour.prospects(self, rival: Int) -> List<Prospect> {
     if it.place == taken { it.cones == won } else { it.cones <= won }
   }
 
+  // They're all the places that were open to it then, once each, with what it would have sold.
+  spec seen = @stages[rival - 1]
+  claim every place in 0..place_count {
+    is_in_reach = (place - seen.places[rival]).abs() <= @start.reaches[rival - 1]
+    is_open = is_in_reach and seen.is_free_for(rival, place)
+    result.count(it => it.place == place) == if is_open { 1 } else { 0 }
+  }
+
+  claim every it in result {
+    seen.is_free_for(rival, it.place)
+      and it.cones == rivals.cones_at(@start.customers, seen, rival, it.place)
+  }
+
   rivals.prospects(@start.customers, @stages[rival - 1], rival, @start.reaches[rival - 1])
 }
 

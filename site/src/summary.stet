@@ -32,6 +32,11 @@ pub fn summarize(hour: Hour) -> HourSummary {
   claim result.sales.sum() == hour.start.customers.size == result.walks.trips
   claim every purchase in hour.purchases { purchase.meters <= result.walks.longest }
   claim hour.purchases.is_empty() or any it in hour.purchases { it.meters == result.walks.longest }
+  claim result.walks.total == hour.purchases.sum(purchase => purchase.meters)
+  claim result.sales == hour.sales and result.best == hour.best()
+
+  // The carts are charted where they were when they made the sales.
+  claim result.places == hour.stages[hour.stages.size - 1].places
 
   customers = hour.start.customers
   HourSummary {
