@@ -11,7 +11,7 @@ test "the bubbles count each cart's towels as the player rolls" {
   expect tab.count(css(".towel.seller-you")) == 34
 }
 
-test "the dotted line covers the three places on each side of Nonna" {
+test "the colored line covers the three places on each side of Nonna" {
   tab = start_game()
 
   // She's at place 16, and the line overhangs the middles of 13 and 19 by 16 units.

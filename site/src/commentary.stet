@@ -20,7 +20,7 @@ pub fn current() -> Text {
 
 table advice(hour: Int) -> Str {
   0    => "Press Space or Brake to park at the pink mark. The pink towels are yours, until a rival moves."
-  1    => "The dotted line is a rival's reach. If it runs past you, they can hop to your far side."
+  1    => "The colored line is a rival's reach. If it runs past you, they can hop to your far side."
   2    => "It's heating up, and people are looking for shade."
   3    => "A rival that can't reach your far side can only squeeze you from the near one."
   4    => "Rivals never plan ahead. You can lure one away from where the crowd is going."
