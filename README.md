@@ -5,6 +5,22 @@ parks it for the hour. Your rivals then move to whatever suits them, and everyon
 from the nearest cart. Shade and tide shift the crowd from 10 am to 6 pm, and the closing chart shows
 who sold what, where the carts stood and how far people had to walk.
 
+## Questions for the owner
+
+The spec doesn't settle these.
+
+- **Should a day in progress outlast a reload?** A reload, Back or a closed tab loses it without a
+  word, even after the last sale, though "Choose a beach" asks first. The browser could ask too, or
+  the page could save the day.
+- **Should the address follow the day?** It stays as it was opened. After a new day or another beach,
+  the address bar names the old one, and only "Challenge a friend" gives the right link. The page
+  could update it, but then a reload would no longer deal a new day.
+- **Should a damaged link say so?** One such as `?beach=spit&day=3.` opens a random day, and an
+  unknown beach opens Gull Cove, so two friends could compare different days. The menu could warn.
+- **Should the pace count?** A record or a challenge is the same at Amble as at Runaway.
+- **Does every day have to be winnable?** Nothing checks that. Taking each hour's best place fails to
+  win 7 of the first 48 days at the Riviera, such as day 2, and day 5 at Pine Spit.
+
 ## Playing
 
 Choose one of three beaches and a pace, and start the day. Press Space, the Brake button or the beach
