@@ -17,9 +17,6 @@ The spec doesn't settle these.
   could update it, but then a reload would no longer deal a new day.
 - **Should a damaged link say so?** One such as `?beach=spit&day=3.` opens a random day, and an
   unknown beach opens Gull Cove, so two friends could compare different days. The menu could warn.
-- **Should the pace count?** A record or a challenge is the same at Amble as at Runaway.
-- **Does every day have to be winnable?** Nothing checks that. Taking each hour's best place fails to
-  win 7 of the first 48 days at the Riviera, such as day 2, and day 5 at Pine Spit.
 
 ## Playing
 
@@ -58,6 +55,8 @@ The page is written in Stet, whose pages are experimental. It has only been trie
   best place would have, and for parking at a best place 4 times. A draw isn't a win.
 - **A beach's record is the most stars, and the most cones, of any one day.** The two may come from
   different days. A day counts once you've closed up.
+- **Pace doesn't count** in a record or a challenge, which are the same at Amble as at Runaway.
+- **No day is promised to be winnable.** On some, even each hour's best place won't outsell a rival.
 
 ## What's proved
 
