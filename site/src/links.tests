@@ -1,5 +1,6 @@
-import test_tabs { BrowserTab, css, wait }
-import ./playing { commentary, play_day, start_game }
+import random
+import test_tabs { BrowserTab, css, open_tab }
+import ./playing { commentary, play_day, position, start_game }
 
 with test_tabs
 
@@ -15,4 +16,31 @@ test "after a new day is dealt, the address opens that day and not the old one" 
   tab.click("Play a new day")
   number = announced_day(tab)
   expect number != 3 and tab.address() == "/?beach=spit&day={number}"
+}
+
+// The rivals tell the beaches apart, and the first few towels tell the days apart.
+fn morning(tab: BrowserTab) -> (List<Text>, List<(F64, F64)>) {
+  (tab.texts(css(".cart")), List.filled_by(6, i => position(tab, ".towel:nth-child({i + 1})")))
+}
+
+const choices: List<Text> = [
+  "Gull Cove", "Pine Spit", "The Riviera", "Another day", "Start the day", "Choose a beach",
+]
+
+test "whatever the player chooses, the address opens what they see, and Back has no more steps" {
+  set_time_limit(240s)
+  (seed, address) = each((1, "/"), (2, "/?beach=spit&day=3"), (3, "/?beach=moon&day=3."))
+  var rng = random.new(seed)
+  tab = open_tab("/?day=77")
+  tab.visit(address)
+  for _ in 0..10 {
+    offered = choices.filter(choice => tab.count(choice) == 1)
+    tab.click(offered[rng.below(offered.size)])
+    friend = open_tab(tab.address(), browser: "friend")
+    expect morning(friend) == morning(tab)
+    friend.close()
+  }
+
+  tab.back()
+  expect tab.address() == "/?day=77"
 }
