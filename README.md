@@ -12,9 +12,6 @@ The spec doesn't settle these.
 - **Should a day in progress outlast a reload?** A reload, Back or a closed tab loses it without a
   word, even after the last sale, though "Choose a beach" asks first. The browser could ask too, or
   the page could save the day.
-- **Should the address follow the day?** It stays as it was opened. After a new day or another beach,
-  the address bar names the old one, and only "Challenge a friend" gives the right link. The page
-  could update it, but then a reload would no longer deal a new day.
 - **Should a damaged link say so?** One such as `?beach=spit&day=3.` opens a random day, and an
   unknown beach opens Gull Cove, so two friends could compare different days. The menu could warn.
 
@@ -26,8 +23,11 @@ colored line shows how far a rival can move. After each hour, tiles show what yo
 every place. M mutes the bells, and ? shows the rules.
 
 A day's number decides its tide and its crowd, so a link such as `?beach=spit&day=3` gives a friend
-the same day. The browser keeps your stars, your best sales, your pace and the sound setting. It
-doesn't keep a day that's in progress.
+the same day. The menu names its day, and "Another day" draws a different one. Once you start, or
+choose a beach or a day, the address names what's on the screen, and Back gains no step.
+
+The browser keeps your stars, your best sales, your pace and the sound setting. It doesn't keep a
+day that's in progress.
 
 During play, the beach and the controls all show without scrolling in any window that's at least 320
 by 520 pixels, or 560 by 280.

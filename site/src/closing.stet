@@ -50,7 +50,11 @@ view NextSteps() {
   <div class="row">
     <button disabled={not @is_ready} on.click={await copy_challenge()}>"Challenge a friend"</button>
     <button disabled={not @is_ready} on.click={play(game.today.number)}>"Replay this day"</button>
-    <button class="primary" disabled={not @is_ready} on.click={play(links.any_number())}>
+    <button
+      class="primary"
+      disabled={not @is_ready}
+      on.click={play(links.another_number(game.today.number))}
+    >
       "Play a new day"
     </button>
   </div>

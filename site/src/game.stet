@@ -74,9 +74,15 @@ pub fn visit(beach: Beach, number: DayNumber) {
   sell.stop()
   start_hour.stop()
   (@today, @phase, @hour, @time) = (Day(beach, number), :choosing, 0, 0.0)
+  links.point_at(@today)
 }
 
-pub fn start() { start_hour(0) }
+pub fn draw_another_day() { visit(@today.beach, links.another_number(@today.number)) }
+
+pub fn start() {
+  links.point_at(@today)
+  start_hour(0)
+}
 
 // The game has one button, and this is what it does.
 pub fn press() {

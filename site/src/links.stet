@@ -16,4 +16,14 @@ pub fn address_of(day: Day) -> Text {
   "{window.location.origin}{window.location.pathname}?beach={day.beach.name}&day={day.number}"
 }
 
-pub fn any_number() -> DayNumber { 1 + Random.below(last_day_number) }
+// Has the address name this day, without adding a step to Back.
+pub fn point_at(day: Day) { router.replace("?beach={day.beach.name}&day={day.number}") }
+
+fn any_number() -> DayNumber { 1 + Random.below(last_day_number) }
+
+pub fn another_number(current: DayNumber) -> DayNumber {
+  claim result != current
+
+  drawn = 1 + Random.below(last_day_number - 1)
+  if drawn < current { drawn } else { drawn + 1 }
+}

@@ -1,6 +1,6 @@
 import random
 import test_tabs { BrowserTab, css, open_tab }
-import ./playing { commentary, play_day, position, start_game }
+import ./playing { commentary, play_day, position }
 
 with test_tabs
 
@@ -9,13 +9,39 @@ fn announced_day(tab: BrowserTab) -> Int {
   commentary(tab).cut_text("It's day ").1?.cut(' ').0.to_int() else panic("no day is announced")
 }
 
+fn menu_day(tab: BrowserTab) -> Int {
+  shown = tab.texts(css(".day strong")).join("")
+  shown.strip_prefix("Day ")?.to_int() else panic("the menu names no day")
+}
+
 test "after a new day is dealt, the address opens that day and not the old one" {
   set_time_limit(120s)
-  tab = start_game("/?beach=spit&day=3")
+  tab = open_tab("/?day=77")
+  tab.visit("/?beach=spit&day=3")
+  tab.set_frame_rate(10)
+  tab.click("Start the day")
   play_day(tab, [1, 1, 1, 1, 1, 1, 1, 1])
   tab.click("Play a new day")
   number = announced_day(tab)
   expect number != 3 and tab.address() == "/?beach=spit&day={number}"
+
+  tab.reload()
+  expect menu_day(tab) == number
+  tab.click("Another day")
+  expect tab.is_focused("Another day")
+  tab.click("The Riviera")
+  expect menu_day(tab) != number and tab.address() == "/?beach=riviera&day={menu_day(tab)}"
+
+  tab.back()
+  expect tab.address() == "/?day=77"
+}
+
+test "the menu names the day that the bare address dealt, and starting puts it in the address" {
+  tab = open_tab("/")
+  number = menu_day(tab)
+  expect tab.address() == "/"
+  tab.click("Start the day")
+  expect announced_day(tab) == number and tab.address() == "/?beach=cove&day={number}"
 }
 
 // The rivals tell the beaches apart, and the first few towels tell the days apart.

@@ -22,7 +22,9 @@
 .record, .record > span { display: flex; align-items: center; }
 .record { gap: 0.4rem; margin-top: 0.1rem; }
 
-.pace { display: grid; gap: 0.25rem; justify-items: center; }
+.options { display: flex; flex-wrap: wrap; gap: 0.35rem 0.75rem; align-items: end; justify-content: space-evenly; }
+.day, .pace { display: grid; gap: 0.25rem; justify-items: center; }
+.day strong { font-size: 0.9rem; }
 .pace span { color: var(--muted-foreground); font-size: 0.8rem; }
 
 @media (width < 1100px) {
@@ -34,10 +36,19 @@
   .menu, .beaches { grid-template-columns: minmax(0, 1fr); }
 }
 
+/* A record goes beside its beach's name here, so that the whole menu fits an upright phone. */
+@media (360px <= width < 520px) {
+  .beach { grid-template-columns: auto 1fr; }
+  .beach .record { grid-area: 1 / 2; justify-self: end; }
+  .beach .blurb { grid-column: 1 / -1; }
+  .beach .scoop:first-of-type { margin-inline-start: 0.25rem; }
+}
+
 @media (height < 640px) and (width >= 520px) and (orientation: landscape) {
   .menu, .beaches { grid-template-columns: minmax(0, 1fr); gap: 0.35rem; }
   .beach { padding: 0.2rem 0.5rem; }
-  .pace button { padding-inline: 0.4rem; font-size: 0.8rem; }
+  .options button { padding-inline: 0.4rem; font-size: 0.8rem; }
+  .day { display: flex; gap: 0.5rem; align-items: center; }
 }
 
 @media (height < 520px) and (width >= 520px) {

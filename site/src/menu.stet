@@ -11,18 +11,28 @@ pub view Menu() {
     <div class="beaches" role="group" aria-label="Beach">
       for beach in Beach.all { <BeachCard beach={beach}/> }
     </div>
-    <div class="pace">
-      <span id="pace-label">"Your cart's pace"</span>
-      <div class="segmented" role="group" aria-labelledby="pace-label">
-        for pace in Pace.all {
-          <button aria-pressed={pace == settings.pace} on.click={settings.set_pace(pace)}>
-            {pace.title}
-          </button>
-        }
+    <div class="options">
+      <div class="day">
+        <strong role="status">"Day {game.today.number}"</strong>
+        <button on.click={game.draw_another_day()}>"Another day"</button>
       </div>
+      <Paces/>
     </div>
     <button class="primary big" autofocus on.click={game.start()}>"Start the day"</button>
   </section>
+}
+
+view Paces() {
+  <div class="pace">
+    <span id="pace-label">"Your cart's pace"</span>
+    <div class="segmented" role="group" aria-labelledby="pace-label">
+      for pace in Pace.all {
+        <button aria-pressed={pace == settings.pace} on.click={settings.set_pace(pace)}>
+          {pace.title}
+        </button>
+      }
+    </div>
+  </div>
 }
 
 view BeachCard(beach: Beach) {
