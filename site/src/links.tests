@@ -1,5 +1,5 @@
 import random
-import test_tabs { BrowserTab, css, open_tab }
+import test_tabs { BrowserTab, css, open_tab, role }
 import ./playing { commentary, play_day, position }
 
 with test_tabs
@@ -69,4 +69,14 @@ test "whatever the player chooses, the address opens what they see, and Back has
 
   tab.back()
   expect tab.address() == "/?day=77"
+}
+
+fn warnings(tab: BrowserTab) -> List<Text> { tab.texts(role(:alert)) }
+
+fn chosen_beach(tab: BrowserTab) -> Text { tab.name_of(css(".beach[aria-pressed=true]")) }
+
+test "a link whose day can't be read says so, and names the day that it shows" {
+  tab = open_tab(each("/?beach=spit&day=3.", "/?beach=spit&day=10000"))
+  expect warnings(tab) == ["The link's day couldn't be read, so this is day {menu_day(tab)}."]
+  expect chosen_beach(tab) == "Pine Spit"
 }
