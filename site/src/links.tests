@@ -80,3 +80,32 @@ test "a link whose day can't be read says so, and names the day that it shows" {
   expect warnings(tab) == ["The link's day couldn't be read, so this is day {menu_day(tab)}."]
   expect chosen_beach(tab) == "Pine Spit"
 }
+
+// What a link may have for each part. None leaves the part out.
+const beach_parts: List<Text?> = [none, "cove", "riviera", "", "moon", "Spit", "spit.", "%FF"]
+
+const day_parts: List<Text?> = [
+  none, "1", "9999", "", "0", "-3", "10000", "3.", "3%20", "99999999999999999999", "%E0%A4%A",
+]
+
+test "each part of a link is either shown or warned about, unless it's left out" {
+  set_time_limit(240s)
+  (beach, number) = (each(beach_parts), each(day_parts))
+  parts = [beach.map(it => "beach={it}"), number.map(it => "day={it}")].filter_map(it => copy it)
+  tab = open_tab("/?{parts.join("&")}")
+
+  shown_beach = if chosen_beach(tab) == "The Riviera" { "riviera" } else { "cove" }
+  expect chosen_beach(tab) == if beach == "riviera" { "The Riviera" } else { "Gull Cove" }
+  is_beach_lost = beach is not none and beach != shown_beach
+  is_day_lost = number is not none and number != "{menu_day(tab)}"
+  expect is_day_lost == (number is not none and number != "1" and number != "9999")
+
+  expect warnings(tab) == match (is_beach_lost, is_day_lost) {
+    (false, false) => []
+    (true, false) => ["The link's beach couldn't be read, so this is Gull Cove."]
+    (false, true) => ["The link's day couldn't be read, so this is day {menu_day(tab)}."]
+    (true, true) => [
+      "The link's beach and day couldn't be read, so this is Gull Cove, day {menu_day(tab)}.",
+    ]
+  }
+}
