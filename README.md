@@ -12,8 +12,6 @@ The spec doesn't settle these.
 - **Should a day in progress outlast a reload?** A reload, Back or a closed tab loses it without a
   word, even after the last sale, though "Choose a beach" asks first. The browser could ask too, or
   the page could save the day.
-- **Should a damaged link say so?** One such as `?beach=spit&day=3.` opens a random day, and an
-  unknown beach opens Gull Cove, so two friends could compare different days. The menu could warn.
 
 ## Playing
 
@@ -25,6 +23,10 @@ every place. M mutes the bells, and ? shows the rules.
 A day's number decides its tide and its crowd, so a link such as `?beach=spit&day=3` gives a friend
 the same day. The menu names its day, and "Another day" draws a different one. Once you start, or
 choose a beach or a day, the address names what's on the screen, and Back gains no step.
+
+A link whose beach can't be read opens Gull Cove, and one whose day can't opens a random day. The
+menu says which part it was and what it shows instead, until you start or choose anything, even a
+pace. A part that's left out is filled in the same way, with no warning.
 
 The browser keeps your stars, your best sales, your pace and the sound setting. It doesn't keep a
 day that's in progress.

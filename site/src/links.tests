@@ -109,3 +109,19 @@ test "each part of a link is either shown or warned about, unless it's left out"
     ]
   }
 }
+
+test "a link whose beach can't be read still opens its day" {
+  tab = open_tab("/?beach=moon&day=3")
+  expect warnings(tab) == ["The link's beach couldn't be read, so this is Gull Cove."]
+  expect chosen_beach(tab) == "Gull Cove" and menu_day(tab) == 3
+}
+
+test "the warning goes once the player chooses or starts something" {
+  set_time_limit(120s)
+  tab = open_tab("/?beach=moon&day=0")
+  expect warnings(tab).size == 1
+  choice = each("Gull Cove", "Pine Spit", "Another day", "Amble", "Start the day")
+  tab.click(choice)
+  if choice == "Start the day" { tab.click("Choose a beach") }
+  expect warnings(tab) == []
+}

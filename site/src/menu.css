@@ -1,4 +1,5 @@
 .menu { display: grid; grid-template-columns: 1fr auto auto; gap: 0.75rem 1.25rem; align-items: center; min-height: 5.5rem; }
+.alert { grid-column: 1 / -1; margin: 0; padding-block: 0.4rem; }
 .beaches { display: grid; grid-template-columns: repeat(3, 1fr); gap: 0.5rem; }
 
 .beach {

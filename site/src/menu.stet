@@ -2,12 +2,16 @@
 import icons { Icon }
 import ./beaches { Beach }
 import ./game
+import ./links
 import ./records
 import ./settings { Pace }
 import ./stars { Record }
 
 pub view Menu() {
   <section class="menu" aria-label="New day">
+    if links.warning(game.today) is some(warning) {
+      <p class="alert warning" role="alert">{warning}</p>
+    }
     <div class="beaches" role="group" aria-label="Beach">
       for beach in Beach.all { <BeachCard beach={beach}/> }
     </div>
@@ -27,7 +31,13 @@ view Paces() {
     <span id="pace-label">"Your cart's pace"</span>
     <div class="segmented" role="group" aria-labelledby="pace-label">
       for pace in Pace.all {
-        <button aria-pressed={pace == settings.pace} on.click={settings.set_pace(pace)}>
+        <button
+          aria-pressed={pace == settings.pace}
+          on.click={
+            settings.set_pace(pace)
+            links.drop_warning()
+          }
+        >
           {pace.title}
         </button>
       }
