@@ -1,5 +1,8 @@
-import test_tabs { BrowserTab, css }
-import ./playing { commentary, place_of, play_day, play_hour, scores, start_game }
+import random
+import test_tabs { BrowserTab, css, open_tab, wait }
+import ./playing {
+  await_button, commentary, place_of, play_day, play_hour, position, roll_to, scores, start_game,
+}
 
 with test_tabs
 
@@ -24,4 +27,66 @@ test "after a reload, the day carries on from the end of the last hour played" {
   expect cart_places(tab) == [10, 9, 14] and scores(tab) == ["12", "52", "64"]
   expect commentary(tab) == "You sold 7 cones. Place 8 would have sold 29."
   expect tab.count(css(".tile")) == 22
+}
+
+// The address and every word and figure, and then the sea, the carts and some of the towels.
+fn sight(tab: BrowserTab) -> (Text, Text?, List<(F64, F64)>) {
+  carts = ["you", "nonna", "captain", "zippy"][..scores(tab).size].map(it => ".cart.seller-{it}")
+  towels = [1, 19, 56].map(towel => ".towel:nth-child({towel})")
+  (
+    tab.screen().cut('\n').1 else "",
+    tab.attribute(css(".sea"), "d"),
+    (carts + towels).map(selector => position(tab, selector)),
+  )
+}
+
+// Brakes, and plays on until the big button says this.
+fn brake_until(tab: BrowserTab, place: Int, button: Str) {
+  await_button(tab, "Brake!")
+  roll_to(tab, place)
+  tab.press("space")
+  if button is "Get ready…" | "Brake!" {
+    await_button(tab, "Next hour")
+    tab.press("space")
+  }
+
+  await_button(tab, button)
+}
+
+// What the big button says at each hour's interruption.
+const moments: List<Text> = [
+  "Braking…", "Skip ahead", "Selling…", "Next hour", "Get ready…", "Brake!", "Braking…", "Close up",
+]
+
+test "a day that's interrupted in every hour looks, and ends, just like one that isn't" {
+  set_time_limit(300s)
+  (seed, address) = each((1, "/?beach=cove&day=8"), (2, "/?beach=riviera&day=9999"))
+  var rng = random.new(seed)
+  steady = open_tab(address, browser: "steady")
+  steady.set_frame_rate(10)
+  steady.click("Start the day")
+  var tab = start_game(address)
+  for moment in moments {
+    taken = ["nonna", "captain", "zippy"][..scores(tab).size - 1].map(it => place_of(tab, it))
+    free = List.filled_by(24, i => i + 1).filter(place => not taken.has(place))
+    place = free[rng.below(free.size)]
+    play_hour(steady, place)
+    brake_until(tab, place, moment)
+    if rng.below(2) == 0 {
+      tab.reload()
+    } else {
+      tab.close()
+      tab = open_tab("/")
+    }
+
+    tab.set_frame_rate(10)
+    tab.click("Carry on")
+    wait(1s)
+    expect sight(tab) == sight(steady) and tab.address() == address
+    for either in [tab, steady] { either.press("space") }
+  }
+
+  for either in [tab, steady] { either.click(css("summary")) }
+  expect tab.texts(css(".closing")) == steady.texts(css(".closing"))
+  expect tab.count(css(".earned")) == steady.count(css(".earned"))
 }
