@@ -5,14 +5,6 @@ parks it for the hour. Your rivals then move to whatever suits them, and everyon
 from the nearest cart. Shade and tide shift the crowd from 10 am to 6 pm, and the closing chart shows
 who sold what, where the carts stood and how far people had to walk.
 
-## Questions for the owner
-
-The spec doesn't settle these.
-
-- **Should a day in progress outlast a reload?** A reload, Back or a closed tab loses it without a
-  word, even after the last sale, though "Choose a beach" asks first. The browser could ask too, or
-  the page could save the day.
-
 ## Playing
 
 Choose one of three beaches and a pace, and start the day. Press Space, the Brake button or the beach
@@ -28,8 +20,7 @@ A link whose beach can't be read opens Gull Cove, and one whose day can't opens 
 menu says which part it was and what it shows instead, until you start or choose anything, even a
 pace. A part that's left out is filled in the same way, with no warning.
 
-The browser keeps your stars, your best sales, your pace and the sound setting. It doesn't keep a
-day that's in progress.
+The browser keeps your stars, your best sales, your pace, the sound setting and one unfinished game.
 
 During play, the beach and the controls all show without scrolling in any window that's at least 320
 by 520 pixels, or 560 by 280.
@@ -40,6 +31,20 @@ by 520 pixels, or 560 by 280.
     stet release        # writes the site to site/dist
 
 The page is written in Stet, whose pages are experimental. It has only been tried in Chromium.
+
+## Carrying on
+
+- **The kept game is the one most recently braked in,** in any tab. An hour is kept from the moment
+  of braking, so starting another day replaces it only at the first brake.
+- **The menu offers "Carry on" at any address,** with that game's beach, day and last hour. It has
+  the focus when the address names both that beach and that day.
+- **It returns to the end of that hour,** with the same crowds, carts, sales and stars as if the game
+  had never been interrupted. After the eighth hour, "Close up" is still to be pressed.
+- **It never takes back a brake.** If a brake can't be saved, as when the browser's storage is full,
+  the page says so, and nothing is kept until one can be.
+- **Closing up, or confirming "Leave", forgets that game,** but not one that another tab has kept. If
+  two tabs play on from the same hour, each has a game of its own from its next brake.
+- **A kept game that can't be read, or couldn't have been played, isn't offered.**
 
 ## The rules
 
@@ -125,7 +130,7 @@ Everything is in site/src.
 |-|-|
 | The rules, with no vars or views | boardwalk, market, rivals, hour, day, roll, summary, stars |
 | The beaches and their crowds | beaches, weather, crowd |
-| The state | game, settings, records, links |
+| The state | game, settings, records, kept, links |
 | The picture | picture, stage, scenery, carts, people, chalk |
 | The screens | app, menu, dock, scores, commentary, closing, chart, ledger, help, keys, bells |
 

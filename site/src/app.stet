@@ -8,6 +8,7 @@ import ./closing
 import ./dock
 import ./game
 import ./help
+import ./kept
 import ./keys
 import ./menu
 import ./picture
@@ -102,6 +103,7 @@ fn leave() {
       decline: "Keep selling",
     )
     if not is_sure { return }
+    kept.forget()
   }
 
   game.visit(game.today.beach, game.today.number)

@@ -1,4 +1,5 @@
 // The three beaches, and the sellers who work on them.
+import json { Json }
 import ./boardwalk { Place }
 
 // The sellers are in the order of their carts. `reach` is how many places one can move in an hour.
@@ -28,6 +29,8 @@ pub table Beach | title: Str    | blurb: Str {
   spit          | "Pine Spit"   | "Two rivals, and a sandbar."
   riviera       | "The Riviera" | "Three rivals, and nowhere to hide."
 }
+
+Beach is Json
 
 pub fn Beach.layout(self) -> Layout {
   match self {

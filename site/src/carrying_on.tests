@@ -90,3 +90,98 @@ test "a day that's interrupted in every hour looks, and ends, just like one that
   expect tab.texts(css(".closing")) == steady.texts(css(".closing"))
   expect tab.count(css(".earned")) == steady.count(css(".earned"))
 }
+
+test "a brake is kept before any rival has moved" {
+  set_time_limit(120s)
+  tab = start_game(spit)
+  brake_until(tab, 22, "Braking…")
+  tab.reload()
+  tab.click("Carry on")
+  expect cart_places(tab) == [22, 11, 17] and scores(tab) == ["10", "32", "14"]
+
+  wait(1s)
+  tab.press("space")
+  play_day(tab, [9, 11, 13, 15, 14, 9, 6])
+  expect scores(tab) == ["342", "136", "154"] and tab.count(css(".earned")) == 2
+}
+
+test "a day that's played out sets no record until it's carried on and closed up" {
+  set_time_limit(120s)
+  first = start_game(spit)
+  play_day(first, [22, 9, 11, 13, 15, 14, 9])
+  play_hour(first, 6)
+  first.close()
+
+  tab = open_tab("/")
+  expect tab.texts(css(".record")) == ["", "", ""] and offers(tab) == ["Pine Spit, day 3, 5 pm"]
+  tab.click("Carry on")
+  expect tab.address() == spit and tab.stored(:local, "records") is none
+  wait(1s)
+  tab.click("Close up")
+  tab.reload()
+  expect tab.texts(css(".record")) == ["", "Best: 342 cones", ""] and tab.count(css(".earned")) == 2
+  expect offers(tab) == []
+}
+
+// Plays the first hour at the spit, in a tab of its own.
+fn parked_at(place: Int) -> BrowserTab {
+  tab = start_game(spit)
+  play_hour(tab, place)
+  tab
+}
+
+fn leave(tab: BrowserTab) {
+  tab.click("Choose a beach")
+  tab.click("Leave")
+}
+
+fn offers_in_new_tab() -> List<Text> {
+  tab = open_tab("/")
+  shown = offers(tab)
+  tab.close()
+  shown
+}
+
+test "the last brake in any tab decides what's kept, and leaving forgets only that tab's game" {
+  set_time_limit(120s)
+  first = parked_at(12)
+  second = start_game("/?beach=cove&day=8")
+  expect offers_in_new_tab() == ["Pine Spit, day 3, 10 am"]
+  second.press("space")
+  leave(first)
+  expect offers_in_new_tab() == ["Gull Cove, day 8, 10 am"]
+  leave(second)
+  expect offers(second) == [] and offers(first) == [] and offers_in_new_tab() == []
+}
+
+test "a kept game that couldn't have been played isn't offered, and harms nothing else" {
+  set_time_limit(120s)
+  sound = `{"stamp":"a","beach":"spit","number":3,"parkings":[0]}`
+  damaged = each(
+    "nonsense",
+    sound.replace("[0]", "[0,0,0,0,0,0,0,0,0]"),
+    sound.replace("[0]", "[7]"),
+    sound.replace("[0]", "[11,10]"),
+    sound.replace("[0]", "[24]"),
+    sound.replace("[0]", "[]"),
+    sound.replace("spit", "moon"),
+    sound.replace("3", "10000"),
+  )
+  tab = open_tab(spit)
+  tab.click("Amble")
+  tab.store(:local, "records", `{"spit":{"stars":2,"cones":342}}`)
+  tab.store(:local, "game", sound)
+  expect offers(tab) == ["Pine Spit, day 3, 10 am"]
+
+  tab.store(:local, "game", damaged)
+  tab.reload()
+  expect offers(tab) == [] and tab.is_focused("Start the day")
+  tab.set_frame_rate(10)
+  tab.click("Start the day")
+  await_button(tab, "Brake!")
+  tab.press("space")
+  tab.reload()
+  expect offers(tab) == ["Pine Spit, day 3, 10 am"]
+  expect tab.texts(css(".record")) == ["", "Best: 342 cones", ""]
+  expect tab.attribute("Amble", "aria-pressed") == "true"
+}

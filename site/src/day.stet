@@ -82,6 +82,19 @@ pub fn Day.park(edit self, place: Place) -> Bool {
   true
 }
 
+// Where the player has parked, hour by hour.
+pub fn Day.parkings(self) -> List<Place> { @hours.map(hour => hour.carts().places[player]) }
+
+// The day that these parkings make, or none if one of them would have been refused.
+pub fn replay(beach: Beach, number: DayNumber, parkings: [Place]) -> Day? {
+  var day = Day(beach, number)
+  for place in parkings {
+    if not day.park(place) { return none }
+  }
+
+  day
+}
+
 // The cones that each cart has sold over these hours.
 pub fn totals(hours: [Hour], cart_count: Size) -> List<Int> {
   claim result.size == cart_count

@@ -53,3 +53,11 @@ test "each rival plays with the reach that the page gives for it" {
   var day = Day(:riviera, 1)
   expect day.park(0) and day.hours[0].start.reaches == [3, 2, 5]
 }
+
+test "a day is replayed from its parkings" (beach: Beach, number: DayNumber, tries: List<Place>) {
+  set_time_limit(120s)
+  var day = Day(beach, number)
+  for place in tries { _ = day.park(place) }
+  expect replay(beach, number, day.parkings()) == day
+  expect (replay(beach, number, tries) is none) == (day.hours.size < tries.size)
+}

@@ -14,7 +14,7 @@ pub view Dock() {
       id="press"
       class="primary big"
       autofocus
-      aria-disabled={game.phase is :braking | :selling | :shifting}
+      aria-disabled={game.is_busy}
       on.pointerdown={if event.button == 0 { game.press() }}
       on.click={if event.click_count == 0 { game.press() }}
     >

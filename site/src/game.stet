@@ -4,6 +4,7 @@ import ./beaches { Beach }
 import ./boardwalk { Carts, player }
 import ./crowd
 import ./day { Day, DayNumber }
+import ./kept
 import ./links
 import ./market
 import ./records
@@ -40,6 +41,9 @@ pub live customers = crowd.customers(@people)
 pub live is_last_hour = @hour == hour_count - 1
 pub live is_playing = @phase is not :choosing | :closed
 
+// These soon pass, and they keep a double press from doing two things.
+pub live is_busy = @phase is :braking | :selling | :shifting or settle_in.running
+
 // The cart also rolls while a beach is being chosen, to show how the game goes.
 pub live is_rolling = @phase is :choosing | :rolling
 
@@ -69,11 +73,20 @@ pub live summaries = if @phase == :closed { @today.hours.map(summary.summarize) 
 pub live goals = stars.goals(@summaries, @totals)
 
 // Puts aside whatever was going on, and shows this day's morning.
-pub fn visit(beach: Beach, number: DayNumber) {
+pub fn visit(beach: Beach, number: DayNumber) { show(Day(beach, number), :choosing, 0) }
+
+// Returns to the end of the kept game's last hour.
+pub fn carry_on() {
+  resumed = kept.take_up() else return
+  show(resumed, :reviewing, resumed.hours.size - 1)
+  settle_in()
+}
+
+fn show(take shown: Day, at_phase: Phase, at_hour: Int) {
   show_replies.stop()
   sell.stop()
   start_hour.stop()
-  (@today, @phase, @hour, @time) = (Day(beach, number), :choosing, 0, 0.0)
+  (@today, @phase, @hour, @time) = (shown, at_phase, at_hour, F64(at_hour))
   links.point_at(@today)
 }
 
@@ -86,23 +99,26 @@ pub fn start() {
 
 // The game has one button, and this is what it does.
 pub fn press() {
+  if @is_busy { return }
+
   match @phase {
     :rolling => brake()
     :weighing(_) | :moving(_) => skip_replies()
     :reviewing => if @is_last_hour { close() } else { start_hour(@hour + 1) }
-
-    // These soon pass, and they keep a double press from doing two things.
-    :braking | :selling | :shifting => return
-    :choosing | :closed => return
+    :braking | :selling | :shifting | :choosing | :closed => return
   }
 }
 
 pub fn brake() {
-  if @phase == :rolling and @today.park(@target) { show_replies() }
+  if @phase == :rolling and @today.park(@target) {
+    kept.keep(@today)
+    show_replies()
+  }
 }
 
 fn close() {
   @phase = :closed
+  kept.forget()
   records.add(@today.beach, stars.earned(@summaries, @totals))
 }
 
@@ -117,6 +133,12 @@ task keep_rolling {
     @rolling_cart.advance(settings.pace.places_a_second * min(now - last_frame, 100.0) / 1000.0)
     last_frame = now
   }
+}
+
+action settle_in() {
+  restart if running
+
+  await sleep(400ms)
 }
 
 action show_replies() {

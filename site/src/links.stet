@@ -17,6 +17,10 @@ fn linked_beach() -> Beach? { Beach.from_name(try router.query("beach")) }
 
 fn linked_number() -> DayNumber? { DayNumber.of(try (try router.query("day")).to_int()) }
 
+pub fn names(day: Day) -> Bool {
+  linked_beach() == day.beach and linked_number() == day.number
+}
+
 pub fn warning(shown: Day) -> Text? {
   (part, stand_in) = match (@is_beach_unread, @is_day_unread) {
     (false, false) => return none

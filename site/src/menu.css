@@ -1,5 +1,9 @@
 .menu { display: grid; grid-template-columns: 1fr auto auto; gap: 0.75rem 1.25rem; align-items: center; min-height: 5.5rem; }
 .alert { grid-column: 1 / -1; margin: 0; padding-block: 0.4rem; }
+.carry-on { grid-column: 1 / -1; flex-wrap: wrap; gap: 0 0.75rem; min-height: 2.75rem; height: auto; border-radius: 1.375rem; }
+.carry-on strong { font: 800 1.1rem var(--font-heading); }
+.carry-on small { color: inherit; font-size: 0.9rem; }
+
 .beaches { display: grid; grid-template-columns: repeat(3, 1fr); gap: 0.5rem; }
 
 .beach {

@@ -1,16 +1,29 @@
 // What's under the beach before a day begins.
 import icons { Icon }
 import ./beaches { Beach }
+import ./day { Day }
 import ./game
+import ./kept
 import ./links
 import ./records
 import ./settings { Pace }
 import ./stars { Record }
+import ./weather { clock }
 
 pub view Menu() {
+  live offer = kept.offer()
+  live is_offer_linked = @offer is some(linked) and links.names(linked)
+
+  // This is settled as the menu opens, so that choosing a beach or a day never moves the focus
+  // here.
+  var starts_with_focus = not @is_offer_linked
+
   <section class="menu" aria-label="New day">
     if links.warning(game.today) is some(warning) {
       <p class="alert warning" role="alert">{warning}</p>
+    }
+    if @offer is some(unfinished) {
+      <CarryOn unfinished={unfinished} is_linked={@is_offer_linked}/>
     }
     <div class="beaches" role="group" aria-label="Beach">
       for beach in Beach.all { <BeachCard beach={beach}/> }
@@ -22,8 +35,31 @@ pub view Menu() {
       </div>
       <Paces/>
     </div>
-    <button class="primary big" autofocus on.click={game.start()}>"Start the day"</button>
+    <button
+      class="big"
+      class.primary={not @is_offer_linked}
+      autofocus={@starts_with_focus}
+      on.click={game.start()}
+    >
+      "Start the day"
+    </button>
   </section>
+}
+
+view CarryOn(unfinished: Day, is_linked: Bool) {
+  <button
+    class="carry-on"
+    class.primary={is_linked}
+    aria-label="Carry on"
+    aria-describedby="kept-game"
+    autofocus={is_linked}
+    on.click={game.carry_on()}
+  >
+    <strong>"Carry on"</strong>
+    <small id="kept-game">
+      "{unfinished.beach.title}, day {unfinished.number}, {clock(unfinished.hours.size - 1)}"
+    </small>
+  </button>
 }
 
 view Paces() {
