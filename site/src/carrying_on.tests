@@ -185,3 +185,104 @@ test "a kept game that couldn't have been played isn't offered, and harms nothin
   expect tab.texts(css(".record")) == ["", "Best: 342 cones", ""]
   expect tab.attribute("Amble", "aria-pressed") == "true"
 }
+
+test "leaving doesn't forget another tab's game, even one on the same day" {
+  set_time_limit(120s)
+  first = parked_at(12)
+  if each(false, true) {
+    _ = parked_at(12)
+    leave(first)
+    expect offers(first) == ["Pine Spit, day 3, 10 am"]
+  } else {
+    second = carried_on()
+    second.press("space")
+    play_hour(second, 10)
+    leave(first)
+    expect offers(first) == ["Pine Spit, day 3, 11 am"]
+  }
+}
+
+fn carried_on() -> BrowserTab {
+  tab = open_tab("/")
+  tab.set_frame_rate(10)
+  tab.click("Carry on")
+  wait(1s)
+  tab
+}
+
+test "leaving a game that was carried on forgets it, but only once that's confirmed" {
+  set_time_limit(120s)
+  parked_at(12).close()
+  start_game(spit).click("Choose a beach")
+  tab = carried_on()
+  tab.click("Choose a beach")
+  tab.click("Keep selling")
+  expect offers_in_new_tab() == ["Pine Spit, day 3, 10 am"]
+  leave(tab)
+  expect offers_in_new_tab() == []
+}
+
+// A kept game at the cove, as another tab would have saved it.
+fn cove_game(parkings: Str) -> Text {
+  `{"stamp":"other","beach":"cove","number":8,"parkings":[` + parkings + `]}`
+}
+
+test "closing up doesn't forget a game that was kept while this tab slept" {
+  set_time_limit(120s)
+  open_tab("/").store(:local, "game", cove_game("0,0,0,0,0,0,0,0").replace("other", "own"))
+  tab = carried_on()
+  tab.store(:local, "game", cove_game("0,0"), is_heard: false)
+  tab.click("Close up")
+  expect tab.is_visible("Replay this day") and offers_in_new_tab() == ["Gull Cove, day 8, 11 am"]
+}
+
+test "a menu that missed a brake doesn't take it back" {
+  tab = open_tab("/")
+  tab.store(:local, "game", cove_game("0"))
+  tab.store(:local, "game", cove_game("0,4"), is_heard: false)
+  tab.click("Carry on")
+  expect tab.is_visible("11 am") and place_of(tab, "you") == 5
+}
+
+test "a brake that can't be saved isn't taken back either, and the next one is kept" {
+  set_time_limit(120s)
+  tab = parked_at(12)
+  tab.set_storage_full(true)
+  tab.press("space")
+  play_hour(tab, 10)
+  expect scores(tab) == ["12", "52", "64"] and offers_in_new_tab() == []
+  expect tab.has_text(css("body"), "couldn't be saved")
+
+  tab.set_storage_full(false)
+  tab.press("space")
+  play_hour(tab, 1)
+  expect offers_in_new_tab() == ["Pine Spit, day 3, noon"]
+}
+
+test "Carry on has the focus only when the address names its beach and its day" {
+  set_time_limit(120s)
+  (address, focused) = each(
+    ("/?beach=cove&day=8", "Carry on"),
+    ("/?beach=cove&day=9", "Start the day"),
+    ("/?beach=spit&day=8", "Start the day"),
+    ("/?beach=moon&day=8", "Start the day"),
+    ("/?day=8", "Start the day"),
+    ("/", "Start the day"),
+  )
+  tab = open_tab(address)
+  tab.store(:local, "game", cove_game("0"))
+  tab.reload()
+  expect offers(tab) == ["Gull Cove, day 8, 10 am"] and tab.is_focused(focused)
+  tab.press_in("Another day", "enter")
+  expect tab.is_focused("Another day")
+}
+
+test "a double press of Carry on stays at the end of the hour" {
+  tab = open_tab("/?beach=cove&day=8")
+  tab.store(:local, "game", cove_game("0"))
+  tab.reload()
+  tab.press("space")
+  tab.press("space")
+  wait(2s)
+  expect tab.is_visible("10 am") and tab.is_focused("Next hour")
+}
