@@ -84,6 +84,10 @@ files, and no proof says what the page draws.
 - A day starts with nothing sold, and each hour with the carts where the last one left them. Parking
   changes neither the day's crowds nor an earlier hour, and is refused only at a rival's place or
   after closing. (`day.stet`)
+- Replaying a day from its beach, its number and your parkings gives that very day back, with the
+  same crowds, carts and sales, which are all that the stars go by. Whatever is replayed has exactly
+  the parkings that were given, so a list that the rules would refuse gives no day. Saving that list
+  and reading it back are only tested. (`day.stet`)
 - The lists behind the tiles have each open place once, with what it would sell. A rival's list has
   the place that it took, and none that's better. No free place would have sold you more in an hour
   than the one that's named as your best. (`rivals.stet`, `hour.stet`)
@@ -95,7 +99,8 @@ files, and no proof says what the page draws.
   meets. Adding a day to a record leaves the greater stars and the greater cones, and never a sum.
   (`stars.stet`)
 
-The compiler also checks that only closing a day calls `records.add`. (`app.stet`)
+The compiler also checks that only closing a day calls `records.add`, that only a brake calls
+`kept.keep`, and that only closing or leaving calls `kept.forget`. (`app.stet`)
 
 ## What's checked at run time
 
@@ -116,7 +121,10 @@ exists. Breaking one of these would be a panic.
   possible walk, which is compared with trying every set of two, three or four places.
 - The words of the headline, and the saving of records. `records.tests` has a draw, days of few
   stars, several tabs at once, and storage that can't be read.
-- Double presses, held keys, leaving mid-turn and broken links.
+- Keeping a game. `carrying_on.tests` interrupts a day in every hour, and compares it with one that
+  isn't. It also has several tabs at once, a tab that slept, full storage and damaged saves.
+- That the address follows the day, and the warning about a damaged link (`links.tests`).
+- Double presses, held keys and leaving mid-turn.
 - That play fits the window, which `layout.tests` tries at 122 sizes.
 
 No test listens to the bells or looks at pixels. The tests know a seller's things by their class, and

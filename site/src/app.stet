@@ -19,6 +19,10 @@ import ./weather { clock, hour_count }
 // Closing a day is the only way to add to the records.
 claim never uses records.add except [game.close]
 
+// Nothing but a brake replaces the kept game, and nothing but closing up or leaving forgets it.
+claim never uses kept.keep except [game.brake]
+claim never uses kept.forget except [game.close, leave]
+
 var listener = shortcuts.Listener()
 var shows_help = false
 

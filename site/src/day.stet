@@ -26,6 +26,12 @@ pub type Day {
   claim every hour in @hours { hour.start.reaches == @reaches }
   // The rivals see, and the carts serve, the crowd of that very hour.
   claim every i in 0..@hours.size { @hours[i].start.customers == crowd.customers(@crowds[i]) }
+  // The beach and the number decide the crowds, and where the player parks decides the rest.
+  claim @crowds == crowds_on(@beach, @number)
+  claim every hour in @hours {
+    place = hour.carts().places[player]
+    hour.start.carts.is_free_for(player, place) and hour == hour.start.play(place)
+  }
   // A cart only moves on its turn, and never between hours.
   claim @hours.is_empty() or @hours[0].start.carts.places == @beach.layout().starting_places
   claim every i in 1..@hours.size { @hours[i].start.carts == @hours[i - 1].carts() }
@@ -38,6 +44,14 @@ pub type Day {
 pub fn Day.new(beach: Beach, number: DayNumber) -> Day {
   claim result.beach == beach and result.number == number and result.hours.is_empty()
 
+  carts = Carts.at(beach.layout().starting_places) else panic("two carts start in one place")
+  reaches = List.filled_by(carts.count() - 1, index => beach.sellers()[index + 1].reach)
+  Day { beach, number, crowds: crowds_on(beach, number), hours: [], carts, reaches }
+}
+
+fn crowds_on(beach: Beach, number: DayNumber) -> List<List<Sunbather>> {
+  claim result.size == hour_count
+
   var rng = random.stream(number, Int(beach))
   var crowds = List<List<Sunbather>>(), people = List<Sunbather>()
   for hour in 0..hour_count {
@@ -45,9 +59,7 @@ pub fn Day.new(beach: Beach, number: DayNumber) -> Day {
     crowds.push(people)
   }
 
-  carts = Carts.at(beach.layout().starting_places) else panic("two carts start in one place")
-  reaches = List.filled_by(carts.count() - 1, index => beach.sellers()[index + 1].reach)
-  Day { beach, number, crowds, hours: [], carts, reaches }
+  crowds
 }
 
 // As on a real beach, the tide comes an hour later each day.
@@ -87,8 +99,27 @@ pub fn Day.parkings(self) -> List<Place> { @hours.map(hour => hour.carts().place
 
 // The day that these parkings make, or none if one of them would have been refused.
 pub fn replay(beach: Beach, number: DayNumber, parkings: [Place]) -> Day? {
+  // No brake is taken back, and none is added.
+  claim if result is some(day) {
+    day.beach == beach and day.number == number and day.parkings() == parkings
+  }
+
+  // Any day that's been played comes back whole, with the same crowds, carts and sales.
+  claim every played: Day {
+    if played.beach == beach and played.number == number and played.parkings() == parkings {
+      result == played
+    }
+  }
+
   var day = Day(beach, number)
-  for place in parkings {
+  for at, place in parkings {
+    invariant day.beach == beach and day.number == number and day.parkings() == parkings[..at]
+    invariant every played: Day {
+      if played.beach == beach and played.number == number and played.parkings() == parkings {
+        day.hours == played.hours[..at]
+      }
+    }
+
     if not day.park(place) { return none }
   }
 
