@@ -26,7 +26,9 @@ test "after a reload, the day carries on from the end of the last hour played" {
   tab.click("Carry on")
   expect cart_places(tab) == [10, 9, 14] and scores(tab) == ["12", "52", "64"]
   expect commentary(tab) == "You sold 7 cones. Place 8 would have sold 29."
-  expect tab.count(css(".tile")) == 22
+  expect tab.count(css(".tile")) == 22 and tab.texts(css(".taken")) == ["N", "C"]
+  expect tab.attribute(css(".taken.seller-nonna"), "transform") == "translate({11 * 48} 196)"
+  expect tab.attribute(css(".taken.seller-captain"), "transform") == "translate({16 * 48} 196)"
 }
 
 // The address and every word and figure, and then the sea, the carts and some of the towels.
