@@ -83,6 +83,16 @@ fn expect_tiles(tab: BrowserTab, cart: Int, options: [(Int, Int)]) {
   }
 }
 
+// The row has no holes: a place that has no tile has the rival who stood there at the brake.
+fn expect_whole_row(tab: BrowserTab, places_before: [Int]) {
+  expect tab.count(css(".tile, .taken")) == 24
+  for rival in 1..places_before.size {
+    mark = css(".taken.seller-{sellers[rival]}")
+    expect tab.texts(mark) == [titles[rival].first_bytes(1)]
+    expect tab.attribute(mark, "transform") == "translate({48 * (places_before[rival] + 1)} 196)"
+  }
+}
+
 fn move_remark(rival: Int, from: Int, to: Int, yours: Int) -> Text {
   if from == to {
     "{titles[rival]} can't do better, and stays at place {to + 1}."
@@ -165,6 +175,7 @@ fn watch_hour(tab: BrowserTab, hour: Int, places_before: [Int]) -> PlainHour {
   roll_to(tab, places[0] + 1)
   expect_beach(tab, lanes, places)
   expect_reaches(tab, places)
+  expect tab.count(css(".taken")) == 0
 
   tab.press("space")
   expect commentary(tab) == "You park at place {places[0] + 1}."
@@ -175,6 +186,7 @@ fn watch_hour(tab: BrowserTab, hour: Int, places_before: [Int]) -> PlainHour {
   watch_sale(tab, lanes, places)
   expect scores(tab) == score_before
   watch_review(tab, lanes, places, options)
+  expect_whole_row(tab, places_before)
 
   sales = plain_sales(lanes, places)
   best = if sales[0] == most_of(options) { (places[0], sales[0]) } else { best_of(options) }
