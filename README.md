@@ -10,7 +10,8 @@ who sold what, where the carts stood and how far people had to walk.
 Choose one of three beaches and a pace, and start the day. Press Space, the Brake button or the beach
 to park at the pink mark. Each towel has the color of the cart that its owner would buy from, and a
 colored line shows how far a rival can move. After each hour, tiles show what you would have sold at
-every place. M mutes the bells, and ? shows the rules.
+every free place, and a place that was taken when you braked has that rival's color and initial. M
+mutes the bells, and ? shows the rules.
 
 A day's number decides its tide and its crowd, so a link such as `?beach=spit&day=3` gives a friend
 the same day. The menu names its day, and "Another day" draws a different one. Once you start, or

@@ -13,11 +13,12 @@ text { font-size: 20px; font-weight: 700; text-anchor: middle; }
 .level { fill: color-mix(in srgb, var(--seller) 28%, white); }
 .tile text { fill: #3b2c35; font-weight: 500; }
 .best .level { fill: var(--seller); stroke: white; stroke-width: 2.5; }
-.best text { fill: white; font-weight: 800; }
+.taken rect { fill: var(--seller); }
+.best text, .taken text { fill: white; font-weight: 800; }
 
 @media (prefers-reduced-motion: no-preference) {
   .gliding { transition: translate 0.55s ease-out; }
-  .tiles { animation: chalk-in 0.25s backwards; }
+  .tiles, .taken { animation: chalk-in 0.25s backwards; }
 }
 
 @keyframes chalk-in {

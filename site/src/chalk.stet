@@ -39,7 +39,7 @@ pub view Tiles(seller: Seller, prospects: List<Prospect>) {
       <g
         class="tile"
         class.best={prospect.cones == @most}
-        transform="translate({place_x(prospect.place)} {boardwalk_top + 44})"
+        transform={tile_position(prospect.place)}
       >
         <rect class="slate" x="-21" width="42" height="33" rx="4"/>
         <rect class="level" x="-21" y={33 - filled} width="42" height={filled} rx="4"/>
@@ -48,3 +48,13 @@ pub view Tiles(seller: Seller, prospects: List<Prospect>) {
     }
   </g>
 }
+
+// This stands in the row of tiles, at a place where a rival was parked when the player braked.
+pub view Taken(seller: Seller, place: Place) {
+  <g class="taken seller-{seller.name}" transform={tile_position(place)}>
+    <rect x="-21" width="42" height="33" rx="16"/>
+    <text y="24">{seller.initial}</text>
+  </g>
+}
+
+fn tile_position(place: Place) -> Text { "translate({place_x(place)} {boardwalk_top + 44})" }

@@ -48,7 +48,11 @@ pub view Beach() {
       }
     }
     if game.phase == :reviewing {
-      <chalk.Tiles seller={:you} prospects={game.today.hours[game.hour].start.hindsight()}/>
+      start = game.today.hours[game.hour].start
+      <chalk.Tiles seller={:you} prospects={start.hindsight()}/>
+      for rival in 1..game.sellers.size {
+        <chalk.Taken seller={game.sellers[rival]} place={start.carts.places[rival]}/>
+      }
     }
   </svg>
 }
