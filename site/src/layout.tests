@@ -1,7 +1,7 @@
 // A brake is timed by eye, so the player has to see the whole beach and the button at once.
 import random
 import test_tabs { BrowserTab, css }
-import ./playing { commentary, is_inside, play_hour, start_game }
+import ./playing { commentary, is_inside, play_day, play_hour, start_game }
 
 with test_tabs
 
@@ -44,4 +44,24 @@ test "in any window, the beach, the scores and the big button all show without s
 
   unplayable = windows().filter(((width, height)) => not is_playable(tab, width, height))
   expect unplayable == []
+}
+
+fn closed_day() -> BrowserTab {
+  tab = start_game("/?beach=spit&day=3")
+  play_day(tab, [1, 1, 1, 1, 1, 1, 1, 1])
+  tab
+}
+
+fn is_notice_clear_of_buttons(tab: BrowserTab) -> Bool {
+  notice = tab.bounding_box(css(".toast, .notice", showing: "on your clipboard"))
+  buttons = tab.bounding_boxes(css(".closing > footer button"))
+  buttons.size == 3 and not buttons.any(button => button.overlaps(notice))
+}
+
+test "on a phone, the notice that a link was copied covers none of the closing buttons" {
+  set_time_limit(120s)
+  tab = closed_day()
+  tab.resize(390, 844)
+  tab.click("Challenge a friend")
+  expect is_notice_clear_of_buttons(tab)
 }
