@@ -1,6 +1,6 @@
 // A brake is timed by eye, so the player has to see the whole beach and the button at once.
 import random
-import test_tabs { BrowserTab, css }
+import test_tabs { BoundingBox, BrowserTab, css }
 import ./playing { commentary, is_inside, play_day, play_hour, start_game }
 
 with test_tabs
@@ -52,8 +52,12 @@ fn closed_day() -> BrowserTab {
   tab
 }
 
+fn notice_box(tab: BrowserTab) -> BoundingBox {
+  tab.bounding_boxes(css(".toast, .notice", showing: "on your clipboard"))[0]
+}
+
 fn is_notice_clear_of_buttons(tab: BrowserTab) -> Bool {
-  notice = tab.bounding_box(css(".toast, .notice", showing: "on your clipboard"))
+  notice = notice_box(tab)
   buttons = tab.bounding_boxes(css(".closing > footer button"))
   buttons.size == 3 and not buttons.any(button => button.overlaps(notice))
 }
@@ -64,4 +68,29 @@ test "on a phone, the notice that a link was copied covers none of the closing b
   tab.resize(390, 844)
   tab.click("Challenge a friend")
   expect is_notice_clear_of_buttons(tab)
+}
+
+// Copies the link, and then scrolls the buttons through the window from its top to its bottom.
+fn is_notice_harmless(tab: BrowserTab, width: Int, height: Int) -> Bool {
+  tab.resize(width, height)
+  tab.click("Challenge a friend")
+  if not is_inside(notice_box(tab), width, height) { return false }
+
+  for eighths in 0..=8 {
+    y = tab.bounding_box("Challenge a friend").y
+    tab.scroll_by(css("html"), 0.0, y - F64(eighths * height / 8))
+    if not is_notice_clear_of_buttons(tab) { return false }
+  }
+
+  true
+}
+
+test "in any window, the notice can be seen, and no scrolling puts it over a button" {
+  set_time_limit(240s)
+  tab = closed_day()
+
+  // With the table open, the page goes on below the buttons.
+  tab.click(css("summary"))
+  sizes = windows().chunks(8).map(chunk => chunk[0])
+  expect sizes.filter(((width, height)) => not is_notice_harmless(tab, width, height)) == []
 }
