@@ -24,7 +24,7 @@ pace. A part that's left out is filled in the same way, with no warning.
 The browser keeps your stars, your best sales, your pace, the sound setting and one unfinished game.
 
 During play, the beach and the controls all show without scrolling in any window that's at least 320
-by 520 pixels, or 560 by 280.
+by 520 pixels, or 560 by 280. The notice that a link was copied never covers a button.
 
     stet run --watch    # serves it at http://127.0.0.1:8080
     stet prove          # proves the claims
@@ -126,7 +126,8 @@ exists. Breaking one of these would be a panic.
   isn't. It also has several tabs at once, a tab that slept, full storage and damaged saves.
 - That the address follows the day, and the warning about a damaged link (`links.tests`).
 - Double presses, held keys and leaving mid-turn.
-- That play fits the window, which `layout.tests` tries at 122 sizes.
+- That play fits the window, which `layout.tests` tries at 122 sizes, and that the notice of a copied
+  link covers no button, which it tries at 16. No test has the browser refuse to copy.
 
 No test listens to the bells or looks at pixels. The tests know a seller's things by their class, and
 check that the style sheet gives each seller a different color.
@@ -143,6 +144,7 @@ Everything is in site/src.
 | The picture | picture, stage, scenery, carts, people, chalk |
 | The screens | app, menu, dock, scores, commentary, closing, chart, ledger, help, keys, bells |
 
-The page uses Stet's look, icons, dialog, toasts, tooltips, shortcuts and data table. It leaves out
-the tabs widget, since the chart's three panels are meant to be read side by side. The chart is drawn
-by hand, as this copy of Stet has no part for charts.
+The page uses Stet's look, icons, dialog, tooltips, shortcuts and data table. It leaves out the tabs
+widget, since the chart's three panels are meant to be read side by side, and toasts, since a toast
+in any corner can be scrolled over the closing screen's buttons. The chart is drawn by hand, as this
+copy of Stet has no part for charts.

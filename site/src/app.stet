@@ -1,7 +1,6 @@
 import icons { Icon }
 import widgets/dialog
 import widgets/shortcuts
-import widgets/toasts
 import widgets/tooltips
 import ./bells
 import ./closing
@@ -47,7 +46,6 @@ view Page() {
     if @shows_help { <help.Help on.close={@shows_help = false}/> }
     <bells.Bells/>
     <dialog.ConfirmDialog/>
-    <toasts.ToastList/>
     <tooltips.Tooltips/>
   </main>
 }

@@ -26,9 +26,21 @@ h2 { margin: 0; font-size: clamp(1.4rem, 5vw, 2.1rem); font-weight: 800; }
 .panels { display: grid; grid-template-columns: repeat(auto-fit, minmax(min(100%, 17.5rem), 1fr)); gap: 0.75rem; }
 details { padding-inline: 0.75rem; border: 1px solid var(--border); border-radius: var(--radius); background: var(--card); }
 .moral { flex: 1 1 22rem; margin: 0; font-size: 1.05rem; }
+footer { align-items: end; }
 footer button { min-height: 2.75rem; }
+
+/* The line is kept while it's empty, so that the buttons don't move under a finger. */
+.notice {
+  contain: inline-size;
+  min-height: 1lh;
+  margin: 0 0 0.4rem;
+  scroll-margin: 0.5rem;
+  color: var(--primary-text);
+  font-weight: 600;
+  overflow-wrap: anywhere;
+}
 
 @media (width < 640px) {
   header { padding-inline: 0.75rem; }
-  footer .row, footer button { flex-grow: 1; }
+  .next-steps, footer button { flex-grow: 1; }
 }

@@ -1,6 +1,5 @@
 // The screen at the end of the day.
 import icons { Icon }
-import widgets/toasts
 import ./boardwalk { player }
 import ./chart
 import ./day { DayNumber }
@@ -41,40 +40,56 @@ pub view Closing() {
 // double click would throw the chart away unseen.
 view NextSteps() {
   var is_ready = false
+  var notice = ""
 
   task get_ready {
     await sleep(700ms)
     @is_ready = true
   }
 
-  <div class="row">
-    <button disabled={not @is_ready} on.click={await copy_challenge()}>"Challenge a friend"</button>
-    <button disabled={not @is_ready} on.click={play(game.today.number)}>"Replay this day"</button>
-    <button
-      class="primary"
-      disabled={not @is_ready}
-      on.click={play(links.another_number(game.today.number))}
-    >
-      "Play a new day"
-    </button>
+  action copy_challenge() {
+    restart if running
+
+    address = links.address_of(game.today)
+    sold = game.totals[player].with_noun("cone", "cones")
+    is_copied = await Clipboard.write(
+      "I sold {sold} at {game.today.beach.title}. Can you beat that? {address}"
+    )
+    @notice = if is_copied {
+      "A link to this day is on your clipboard."
+    } else {
+      "This browser wouldn't copy the link. It's {address}"
+    }
+
+    Window.scroll_into_view("notice")
+
+    // An address that has to be copied by hand stays.
+    if is_copied {
+      await sleep(5s)
+      @notice = ""
+    }
+  }
+
+  // The notice has a line of its own, since anything that floats could cover the buttons.
+  <div class="next-steps">
+    <p id="notice" class="notice" role="status">{@notice}</p>
+    <div class="row">
+      <button disabled={not @is_ready} on.click={copy_challenge()}>"Challenge a friend"</button>
+      <button disabled={not @is_ready} on.click={play(game.today.number)}>"Replay this day"</button>
+      <button
+        class="primary"
+        disabled={not @is_ready}
+        on.click={play(links.another_number(game.today.number))}
+      >
+        "Play a new day"
+      </button>
+    </div>
   </div>
 }
 
 fn play(number: DayNumber) {
   game.visit(game.today.beach, number)
   game.start()
-}
-
-fn copy_challenge() {
-  address = links.address_of(game.today)
-  sold = game.totals[player].with_noun("cone", "cones")
-  if await Clipboard.write(
-    "I sold {sold} at {game.today.beach.title}. Can you beat that? {address}"
-  ) {
-    toasts.show("A link to this day is on your clipboard.", kind: :success)
-  } else {
-    toasts.show("This browser wouldn't copy the link. It's {address}", kind: :warning, duration: 0s)
-  }
 }
 
 fn headline() -> Text {

@@ -118,4 +118,6 @@ test "a challenge gives the score, and a link to the same day" {
   copied = tab.copied() else ""
   expect copied.starts_with("I sold 206 cones at Pine Spit. Can you beat that? http")
   expect copied.ends_with("/?beach=spit&day=3")
+  wait(6s)
+  expect not tab.is_visible("A link to this day is on your clipboard.")
 }

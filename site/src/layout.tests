@@ -53,7 +53,7 @@ fn closed_day() -> BrowserTab {
 }
 
 fn notice_box(tab: BrowserTab) -> BoundingBox {
-  tab.bounding_boxes(css(".toast, .notice", showing: "on your clipboard"))[0]
+  tab.bounding_box(css(".notice", text: "A link to this day is on your clipboard."))
 }
 
 fn is_notice_clear_of_buttons(tab: BrowserTab) -> Bool {
