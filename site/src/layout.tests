@@ -94,3 +94,17 @@ test "in any window, the notice can be seen, and no scrolling puts it over a but
   sizes = windows().chunks(8).map(chunk => chunk[0])
   expect sizes.filter(((width, height)) => not is_notice_harmless(tab, width, height)) == []
 }
+
+fn is_at_bottom(box: BoundingBox, height: Int) -> Bool {
+  F64(height - 24) <= box.y + box.height <= F64(height)
+}
+
+test "on a tall phone, the beach has half the height, and the big button is at the bottom" {
+  set_time_limit(120s)
+  tab = start_game("/?beach=spit&day=3")
+  tab.resize(390, 844)
+  play_hour(tab, 12)
+  expect tab.bounding_box(css(".stage svg")).height >= 422.0
+  expect is_at_bottom(tab.bounding_box(css("#press")), 844)
+  expect tab.bounding_boxes(css(".tile text, .bubble text")).all(figure => figure.height >= 18.0)
+}
