@@ -1,6 +1,6 @@
 // A brake is timed by eye, so the player has to see the whole beach and the button at once.
 import random
-import test_tabs { BoundingBox, BrowserTab, css }
+import test_tabs { BoundingBox, BrowserTab, css, wait }
 import ./playing { commentary, is_inside, play_day, play_hour, start_game }
 
 with test_tabs
@@ -107,4 +107,44 @@ test "on a tall phone, the beach has half the height, and the big button is at t
   expect tab.bounding_box(css(".stage svg")).height >= 422.0
   expect is_at_bottom(tab.bounding_box(css("#press")), 844)
   expect tab.bounding_boxes(css(".tile text, .bubble text")).all(figure => figure.height >= 18.0)
+}
+
+// Upright phones, from a squat one to the tallest, with and without the browser's own bars.
+fn phones() -> List<(Int, Int)> {
+  var rng = random.new(2)
+  List.filled_by(20, _ => {
+    width = 360 + rng.below(120)
+    (width, width * (185 + rng.below(50)) / 100)
+  })
+}
+
+fn are_apart(boxes: [BoundingBox]) -> Bool {
+  boxes.all(box => boxes.count(other => other.overlaps(box)) == 1)
+}
+
+fn is_easy_to_read(tab: BrowserTab, width: Int, height: Int) -> Bool {
+  tab.resize(width, height)
+
+  // The carts and their bubbles glide to their new spots.
+  wait(1500ms)
+  [beach, dock, button] = tab.bounding_boxes(css(".stage svg, .dock, #press")) else return false
+  places = tab.bounding_boxes(css(".bay"))
+  figures = tab.bounding_boxes(css(".tile text, .taken text, .bubble text"))
+
+  is_at_bottom(button, height)
+    and dock.y - (beach.y + beach.height) <= 16.0
+    and beach.height >= F64(height) * 0.4
+    and places.size == 24
+    and (places + figures).all(box => is_inside(box, width, height))
+    and figures.all(figure => figure.height >= 16.0)
+    and are_apart(figures)
+}
+
+test "any upright phone is filled, and its figures are large and clear of each other" {
+  set_time_limit(240s)
+
+  // Nonna parks right beside the player here, so their bubbles are as close as they can be.
+  tab = start_game("/?beach=riviera&day=3")
+  play_hour(tab, 8)
+  expect phones().filter(((width, height)) => not is_easy_to_read(tab, width, height)) == []
 }
