@@ -24,7 +24,10 @@ pace. A part that's left out is filled in the same way, with no warning.
 The browser keeps your stars, your best sales, your pace, the sound setting and one unfinished game.
 
 During play, the beach and the controls all show without scrolling in any window that's at least 320
-by 520 pixels, or 560 by 280. The notice that a link was copied never covers a button.
+by 520 pixels, or 560 by 280. On an upright phone the big button is at the bottom, and the beach
+takes the height that's left, with all 24 places in view. If there's room, its figures are twice the
+size, and the tiles take two rows, with the even places below. The notice that a link was copied
+never covers a button.
 
     stet run --watch    # serves it at http://127.0.0.1:8080
     stet prove          # proves the claims
@@ -126,8 +129,9 @@ exists. Breaking one of these would be a panic.
   isn't. It also has several tabs at once, a tab that slept, full storage and damaged saves.
 - That the address follows the day, and the warning about a damaged link (`links.tests`).
 - Double presses, held keys and leaving mid-turn.
-- That play fits the window, which `layout.tests` tries at 122 sizes, and that the notice of a copied
-  link covers no button, which it tries at 16. No test has the browser refuse to copy.
+- That play fits the window, which `layout.tests` tries at 122 sizes, that it fills 20 upright
+  phones, and that the notice of a copied link covers no button in 16 windows. No test has the
+  browser refuse to copy.
 
 No test listens to the bells or looks at pixels. The tests know a seller's things by their class, and
 check that the style sheet gives each seller a different color.

@@ -19,8 +19,9 @@ main {
   padding: 0.75rem 1rem 1rem;
 }
 
-.stage { overflow: hidden; border-radius: var(--radius); user-select: none; }
-.stage svg { display: block; width: 100%; }
+/* The picture takes its shape from the stage, so it can't be what gives the stage its size. */
+.stage { position: relative; aspect-ratio: 1200 / 580; overflow: hidden; border-radius: var(--radius); user-select: none; }
+.stage svg { position: absolute; width: 100%; height: 100%; }
 
 .stage .can-brake { cursor: pointer; touch-action: none; }
 
@@ -78,6 +79,12 @@ button.big {
   .conditions { gap: 0.5rem; font-size: 0.85rem; white-space: nowrap; }
   main { --bleed: 1rem; }
   .stage { border-radius: 0; }
+}
+
+/* It gets the height that the controls leave, too, which puts the big button at the bottom. */
+@media (width < 640px) and (orientation: portrait) {
+  main:has(.stage) { display: flex; flex-direction: column; min-height: 100dvh; }
+  .stage { flex: 1 0 auto; align-self: center; }
 }
 
 /* In a short, wide window, such as a phone on its side, the controls go beside the beach. */

@@ -11,6 +11,8 @@
   .gliding, .gliding .wheel { transition: translate 0.55s ease-out, rotate 0.55s ease-out; }
 }
 
+/* A cart grows by less than the rest, or it would hide its neighbor. */
+.cart { scale: min(var(--zoom), 1.5); }
 .cart-shadow { fill: #4b3320; opacity: 0.25; }
 .pole { fill: none; stroke: #5a4636; stroke-width: 2.5; stroke-linecap: round; }
 .canopy, .chest { fill: var(--seller); }
@@ -23,6 +25,7 @@
 
 /* The picture is small on a phone, so it has half as many numbers, at a larger size. */
 @media (width < 640px) {
-  .place-number { font-size: 21px; }
+  .place-number { font-size: calc(21px * var(--zoom)); }
+  .initial { font-size: 22px; translate: 0 2px; }
   .place-number.minor { display: none; }
 }

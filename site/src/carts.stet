@@ -1,28 +1,45 @@
 // The boardwalk's drawing, and the carts on it.
 import ./beaches { Seller }
 import ./boardwalk { place_count }
-import ./stage { boardwalk_top, place_width, sand_top }
+import ./stage { place_width }
 
 pub view Planks() {
+  live curb_top = stage.frame.curb_top
+
   <defs>
     <pattern id="planks" width="16" height="10" patternUnits="userSpaceOnUse">
       <rect class="plank-gap" width="1" height="10"/>
     </pattern>
   </defs>
-  <rect class="planks" y={boardwalk_top} width={stage.width} height={sand_top - boardwalk_top}/>
-  <rect fill="url(#planks)" y={boardwalk_top} width={stage.width} height="80"/>
-  <rect class="curb" y={sand_top - 18} width={stage.width} height="18"/>
+  <rect
+    class="planks"
+    y={stage.boardwalk_top}
+    width={stage.width}
+    height={stage.sand_top - stage.boardwalk_top}
+  />
+  <rect
+    fill="url(#planks)"
+    y={stage.boardwalk_top}
+    width={stage.width}
+    height={@curb_top - stage.boardwalk_top}
+  />
+  <rect class="curb" y={@curb_top} width={stage.width} height={stage.sand_top - @curb_top}/>
   for place in 0..place_count {
     x = stage.place_x(place)
     <rect
       class="bay"
       x={x - place_width / 2 + 3}
-      y={boardwalk_top + 5}
+      y={stage.boardwalk_top + 5 * stage.zoom}
       width={place_width - 6}
-      height="36"
+      height={36 * stage.zoom}
       rx="5"
     />
-    <text class="place-number" class.minor={place % 2 == 0} x={x} y={sand_top - 4}>
+    <text
+      class="place-number"
+      class.minor={place % 2 == 0}
+      x={x}
+      y={stage.sand_top - 4 * stage.zoom}
+    >
       {place + 1}
     </text>
   }
@@ -30,9 +47,9 @@ pub view Planks() {
 
 // This marks the place where the player's cart would stop.
 pub view Target(place: Int) {
-  <g class="target seller-you" transform="translate({stage.place_x(place)} {boardwalk_top})">
-    <rect x="-21" y="5" width="42" height="36" rx="5"/>
-    <path d="M 0 -34 V 4"/>
+  <g class="target seller-you" transform="translate({stage.place_x(place)} {stage.boardwalk_top})">
+    <rect x="-21" y={5 * stage.zoom} width="42" height={36 * stage.zoom} rx="5"/>
+    <path d="M 0 {-28 - 6 * stage.zoom} V {4 * stage.zoom}"/>
   </g>
 }
 

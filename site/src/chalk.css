@@ -4,7 +4,9 @@
 
 text { font-size: 20px; font-weight: 700; text-anchor: middle; }
 
-.bubble path { fill: white; stroke: var(--seller); stroke-width: 2.5; }
+.bubble, .tile > *, .taken > * { scale: var(--zoom); }
+
+.bubble path, .bubble line { fill: white; stroke: var(--seller); stroke-width: 2.5; }
 .bubble text { fill: color-mix(in srgb, var(--seller) 80%, black); }
 .bubble.seller-you path { fill: var(--seller); stroke: white; }
 .bubble.seller-you text { fill: white; }
@@ -26,6 +28,6 @@ text { font-size: 20px; font-weight: 700; text-anchor: middle; }
 }
 
 @media (width < 640px) {
-  text { font-size: 28px; translate: 0 3px; }
-  .reach line { stroke-width: 6; stroke-dasharray: none; }
+  text { font-size: 26px; translate: 0 calc(2px * var(--zoom)); }
+  .reach line { stroke-width: calc(6px * var(--zoom)); stroke-dasharray: none; }
 }

@@ -2,28 +2,32 @@
 import ./beaches { Seller }
 import ./boardwalk { Place, place_count }
 import ./rivals { Prospect }
-import ./stage { boardwalk_top, place_x }
+import ./stage { place_x }
 
 // A line along the places that a rival could move to. Each rival has a track of its own.
 pub view Reach(seller: Seller, place: Place) {
   live from = place_x(max(place - seller.reach, 0)) - 16
   live to = place_x(min(place + seller.reach, place_count - 1)) + 16
-  live y = boardwalk_top + 3 + 10 * Int(seller)
+  live y = stage.boardwalk_top + (3 + 10 * Int(seller)) * stage.zoom
 
   <g class="reach seller-{seller.name}">
     <line x1={@from} x2={@to} y1={@y} y2={@y}/>
-    <circle cx={@from} cy={@y} r="5"/>
-    <circle cx={@to} cy={@y} r="5"/>
+    <circle cx={@from} cy={@y} r={5 * stage.zoom}/>
+    <circle cx={@to} cy={@y} r={5 * stage.zoom}/>
   </g>
 }
 
 // How many customers a cart has, in a bubble above its place.
-pub view Bubble(seller: Seller, place: Place, cones: Int, is_rolling: Bool) {
+pub view Bubble(seller: Seller, place: Place, cones: Int, is_rolling: Bool, has_neighbor: Bool) {
+  live is_raised = has_neighbor and is_staggered(place)
+  live y = stage.boardwalk_top - 28 - (if @is_raised { 62 } else { 28 }) * stage.zoom
+
   <g
     class="bubble seller-{seller.name}"
     class.gliding={not is_rolling}
-    style.translate="{place_x(place)}px {boardwalk_top - 56}px"
+    style.translate="{place_x(place)}px {@y}px"
   >
+    if @is_raised { <line y1="18" y2="54"/> }
     <path d="M -13 -15 h 26 q 9 0 9 9 v 10 q 0 9 -9 9 h -7 l -6 7 l -6 -7 h -7 q -9 0 -9 -9 v -10 q 0 -9 9 -9 z"/>
     <text y="6">{cones}</text>
   </g>
@@ -57,4 +61,10 @@ pub view Taken(seller: Seller, place: Place) {
   </g>
 }
 
-fn tile_position(place: Place) -> Text { "translate({place_x(place)} {boardwalk_top + 44})" }
+// In the tall frame a figure is nearly two places wide, so every other place has its own above.
+fn is_staggered(place: Place) -> Bool { stage.frame == :tall and place % 2 == 0 }
+
+fn tile_position(place: Place) -> Text {
+  rise = if is_staggered(place) { 71 } else { 36 }
+  "translate({place_x(place)} {stage.frame.curb_top - rise * stage.zoom})"
+}

@@ -12,7 +12,7 @@
 .towel.seller-zippy { fill: #ffb81f; }
 
 .person { transition: translate 1.2s ease-in-out; }
-.towel, .person { animation: arrive 1s backwards; }
+.towel, .person { scale: var(--crowd-zoom); animation: arrive 1s backwards; }
 
 .skin-0 { --skin: #f8d5b8; }
 .skin-1 { --skin: #9c6239; }

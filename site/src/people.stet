@@ -37,8 +37,10 @@ pub view Crowd(people: List<Sunbather>, carts: Carts, is_buying: Bool, has_cones
 // `queue` is the place of the cart that they've gone to, or none if they're on their towel.
 view Person(person: Sunbather, queue: Place?, has_cone: Bool) {
   live point = match queue {
-    some(place) =>
-      (stage.place_x(place) + person.id * 11 % 41 - 20, stage.parked_y + 12 + person.id * 7 % 47)
+    some(place) => (
+      stage.place_x(place) + person.id * 11 % 41 - 20,
+      stage.parked_y + (12 + person.id * 7 % 47) * stage.zoom,
+    )
     none => (stage.lane_x(person.spot.lane), towel_y(person))
   }
 
@@ -57,8 +59,11 @@ view Person(person: Sunbather, queue: Place?, has_cone: Bool) {
 // Towels are laid a little askew, so that the crowd doesn't look like a grid.
 fn tilt(person: Sunbather) -> Int { person.id * 7 % 25 - 12 }
 
+// In a row that's deeper than a towel is long, neighbors lie at opposite edges of it.
 fn towel_y(person: Sunbather) -> Int {
-  stage.sand_top + 3 + person.spot.row * stage.row_height + stage.row_height / 2
+  inset = (15.0 * stage.crowd_zoom).to_int_clamped(0, stage.row_height)
+  middle = if person.spot.lane % 2 == 0 { inset } else { stage.row_height - inset }
+  stage.sand_top + 3 + person.spot.row * stage.row_height + middle
 }
 
 view Figure(temper: Temper) {

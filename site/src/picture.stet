@@ -1,4 +1,5 @@
 // The whole beach, as the game has it now.
+import page
 import ./boardwalk { player }
 import ./carts
 import ./chalk
@@ -10,10 +11,18 @@ import ./stage
 pub view Beach() {
   live weather = game.today.weather(game.time)
 
+  task fill_stage {
+    await page.watch_rect(".stage", rect => if rect is some(box) {
+      stage.fit(box.width, box.height)
+    })
+  }
+
   <svg
     viewBox="0 0 {stage.width} {stage.height}"
     role="img"
     aria-label="The beach"
+    style.--zoom={stage.zoom}
+    style.--crowd-zoom={stage.crowd_zoom}
     class.can-brake={game.phase == :rolling}
     on.pointerdown={if event.button == 0 { game.brake() }}
   >
@@ -44,6 +53,9 @@ pub view Beach() {
           place={game.carts.places[cart]}
           cones={game.shares[cart]}
           is_rolling={game.is_rolling}
+          has_neighbor={game.carts.places.any(
+            other => (other - game.carts.places[cart]).abs() == 1
+          )}
         />
       }
     }
@@ -85,7 +97,13 @@ view PlayersCart() {
   <carts.Cart
     seller={:you}
     x={stage.x_at(2.0 * @position)}
-    y={if game.is_rolling or game.phase == :shifting { stage.rolling_y } else { stage.parked_y }}
+    y={
+      if game.is_rolling or game.phase == :shifting {
+        stage.frame.rolling_y
+      } else {
+        stage.parked_y
+      }
+    }
     is_rolling={game.is_rolling}
   />
 }

@@ -1,7 +1,7 @@
 // The sky, the landmarks, the sand and the sea.
 import ./beaches { Landmark }
 import ./market { lane_count }
-import ./stage { boardwalk_top, sand_top }
+import ./stage
 import ./weather { Weather }
 
 pub view Sky(weather: Weather) {
@@ -18,8 +18,8 @@ pub view Sky(weather: Weather) {
       <stop offset="1" stop-color="#ffc48a"/>
     </linearGradient>
   </defs>
-  <rect fill="url(#day-sky)" width={stage.width} height={boardwalk_top}/>
-  <rect fill="url(#dusk-sky)" opacity={@dusk} width={stage.width} height={boardwalk_top}/>
+  <rect fill="url(#day-sky)" width={stage.width} height={stage.boardwalk_top}/>
+  <rect fill="url(#dusk-sky)" opacity={@dusk} width={stage.width} height={stage.boardwalk_top}/>
   <g
     class="sun"
     transform="translate({590.0 + 115.0 * @from_midday} {26.0 + 3.0 * @from_midday * @from_midday})"
@@ -33,15 +33,25 @@ pub view Sky(weather: Weather) {
     <path d="M 1020 36 a 11 11 0 0 1 12 -13 a 16 16 0 0 1 30 -1 a 11 11 0 0 1 14 14 z"/>
   </g>
   <path class="gulls" d="M 0 50 q 6 -7 11 0 q 5 -7 11 0 M 30 34 q 5 -6 9 0 q 4 -6 9 0"/>
-  <path class="far-hills" d="M 0 118 Q 150 78 330 112 T 700 108 T 1000 104 T 1200 112 V 152 H 0 Z"/>
-  <path class="dunes" d="M 0 134 Q 120 118 260 134 T 560 132 T 880 134 T 1200 128 V 152 H 0 Z"/>
+  <g transform="scale(1 {skyline_stretch()})">
+    <path
+      class="far-hills"
+      d="M 0 118 Q 150 78 330 112 T 700 108 T 1000 104 T 1200 112 V 152 H 0 Z"
+    />
+    <path class="dunes" d="M 0 134 Q 120 118 260 134 T 560 132 T 880 134 T 1200 128 V 152 H 0 Z"/>
+  </g>
+}
+
+// The hills and the landmarks are drawn for the wide frame's sky, and grow with a higher one.
+fn skyline_stretch() -> F64 {
+  F64(stage.boardwalk_top) / F64(stage.Frame.wide.boardwalk_top)
 }
 
 pub view Skyline(landmarks: List<Landmark>) {
   for i, landmark in landmarks key i {
     width = stage.x_at(landmark.right) - stage.x_at(landmark.left)
     height = landmark.height * 14.0
-    <g transform="translate({stage.x_at(landmark.left)} {boardwalk_top})">
+    <g transform="translate({stage.x_at(landmark.left)} {stage.boardwalk_top}) scale(1 {skyline_stretch()})">
       match landmark.shape {
         :hotel => <Hotel width={width} height={height}/>
         :pines => <Pines width={width} height={height}/>
@@ -112,8 +122,13 @@ pub view Shore(weather: Weather) {
       <path class="ripples" d="M 14 18 q 7 -6 14 0 t 14 0 M 90 48 q 7 -6 14 0 t 14 0"/>
     </pattern>
   </defs>
-  <rect class="sand" y={sand_top} width={stage.width} height={stage.height - sand_top}/>
-  <rect fill="url(#grains)" y={sand_top} width={stage.width} height={stage.height - sand_top}/>
+  <rect class="sand" y={stage.sand_top} width={stage.width} height={stage.height - stage.sand_top}/>
+  <rect
+    fill="url(#grains)"
+    y={stage.sand_top}
+    width={stage.width}
+    height={stage.height - stage.sand_top}
+  />
   <path class="wet-sand" d={@water}/>
   <g class="surf">
     <path class="sea" d={@water}/>

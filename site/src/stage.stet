@@ -1,19 +1,41 @@
 // Where things are in the picture. It looks inland from the sea, so the sky is at the top, and
 // then come the boardwalk, the sand and the water.
+import ./weather { row_count }
 
 pub const width = 1200
-pub const height = 580
-
-pub const boardwalk_top = 152
-pub const parked_y = 188
-pub const rolling_y = 228
-pub const sand_top = 250
-
 pub const lane_width = 24
 pub const place_width = 2 * lane_width
-pub const row_height = 30
 
 const margin = 48
+const least_height = 580
+const least_row_height = 30
+
+// An upright phone can't make the places any wider, but it has height to spare. So the tall frame
+// draws what's on the boardwalk `zoom` times as large, and what won't fit in one row takes two.
+pub table Frame | zoom: Int | boardwalk_top: Int | rolling_y: Int | curb_top: Int | sand_top: Int {
+  wide          | 1         | 152                | 228            | 232           | 250
+  tall          | 2         | 230                | 440            | 460           | 510
+}
+
+pub var height = least_height
+
+// The sand has its rows, and then one more that's always sea.
+fn row_height_in(frame: Frame) -> Int { (@height - frame.sand_top) / (row_count + 1) }
+
+pub live frame = if row_height_in(:tall) >= least_row_height { Frame.tall } else { Frame.wide }
+pub live zoom = @frame.zoom
+pub live boardwalk_top = @frame.boardwalk_top
+pub live parked_y = @boardwalk_top + 36 * @zoom
+pub live sand_top = @frame.sand_top
+pub live row_height = row_height_in(@frame)
+
+// The sunbathers grow with their rows, but more slowly, since their lanes are no wider.
+pub live crowd_zoom = min(1.0 + F64(@row_height - least_row_height) / 70.0, 1.9)
+
+// Gives the picture the shape of the box that it's drawn in, unless that's too low for it.
+pub fn fit(box_width: F64, box_height: F64) {
+  @height = max((F64(width) * box_height / box_width).round().to_int() else 0, least_height)
+}
 
 pub fn lane_x(lane: Int) -> Int { margin + lane * lane_width }
 
@@ -22,4 +44,4 @@ pub fn place_x(place: Int) -> Int { lane_x(2 * place) }
 // These two are for things that can be between lanes or rows.
 pub fn x_at(lane: F64) -> F64 { F64(margin) + lane * F64(lane_width) }
 
-pub fn y_at(rows: F64) -> F64 { F64(sand_top) + rows * F64(row_height) }
+pub fn y_at(rows: F64) -> F64 { F64(@sand_top) + rows * F64(@row_height) }
