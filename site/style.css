@@ -4,10 +4,11 @@
 
 :root {
   --radius: 14px;
+  --page: light-dark(#fff8ec, var(--background));
   --font-heading: ui-rounded, "Arial Rounded MT Bold", "Trebuchet MS", system-ui, sans-serif;
 }
 
-html, body { background: light-dark(#fff8ec, var(--background)); }
+html, body { background: var(--page); }
 
 /* The page is as wide as it can be with the beach and the brake both in the window. */
 main {
@@ -38,6 +39,11 @@ h1 { margin: 0 auto 0 0; color: var(--primary-text); font-size: clamp(0.9rem, 4.
 
 @media (width < 1200px) {
   .pitch { order: 1; width: 100%; }
+}
+
+/* The beach makes room for the menu's notices, so that they don't push its buttons out of sight. */
+@media (width >= 900px) and (height >= 640px) {
+  main:has(.notices) .stage { justify-self: center; width: min(100%, (100dvh - 22rem) * 2.07); }
 }
 
 /* The words keep their room, so that the clock doesn't shift as the weather changes. */

@@ -1,6 +1,6 @@
 // A brake is timed by eye, so the player has to see the whole beach and the button at once.
 import random
-import test_tabs { BoundingBox, BrowserTab, css, wait }
+import test_tabs { BoundingBox, BrowserTab, css, open_tab, wait }
 import ./playing { commentary, is_inside, play_day, play_hour, start_game }
 
 with test_tabs
@@ -147,4 +147,25 @@ test "any upright phone is filled, and its figures are large and clear of each o
   tab = start_game("/?beach=riviera&day=3")
   play_hour(tab, 8)
   expect phones().filter(((width, height)) => not is_easy_to_read(tab, width, height)) == []
+}
+
+test "a link's warning and Carry on stay in view, on a phone or a laptop" {
+  set_time_limit(240s)
+  start_game().press("space")
+  tab = open_tab("/")
+  tab.store(:local, "records", `{"riviera":{"stars":2,"cones":342}}`)
+  for (width, height) in [
+    (320, 520), (390, 844), (568, 320), (768, 1000), (1024, 700), (1366, 650),
+  ] {
+    tab.resize(width, height)
+    tab.visit("/?beach=moon&day=0")
+    for scroll in [0, -height, height] {
+      tab.scroll_by(css("html"), 0.0, F64(scroll))
+      boxes = tab.bounding_boxes(css(".alert, .carry-on"))
+      expect boxes.size == 2 and boxes.all(box => is_inside(box, width, height))
+    }
+
+    expect not tab.overflows_horizontally(css("html"))
+    if height >= 650 { expect tab.bounding_box(css("main")).height <= F64(height) }
+  }
 }

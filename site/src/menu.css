@@ -1,6 +1,21 @@
 .menu { display: grid; grid-template-columns: 1fr auto auto; gap: 0.75rem 1.25rem; align-items: center; min-height: 5.5rem; }
-.alert { grid-column: 1 / -1; margin: 0; padding-block: 0.4rem; }
-.carry-on { grid-column: 1 / -1; flex-wrap: wrap; gap: 0 0.75rem; min-height: 2.75rem; height: auto; border-radius: 1.375rem; }
+
+/* These stay in view when a small window scrolls down to "Start the day". */
+.notices {
+  position: sticky;
+  top: 0.25rem;
+  z-index: 1;
+  display: flex;
+  flex-wrap: wrap;
+  grid-column: 1 / -1;
+  gap: 0.35rem 0.75rem;
+  background: var(--page);
+  box-shadow: 0 0 0 0.25rem var(--page);
+}
+
+.notices > * { flex: 1 1 20rem; }
+.alert { align-items: center; margin: 0; padding-block: 0.4rem; border: 1px solid #d99100; }
+.carry-on { flex-wrap: wrap; gap: 0 0.75rem; min-height: 2.75rem; height: auto; border-radius: 1.375rem; }
 .carry-on strong { font: 800 1.1rem var(--font-heading); }
 .carry-on small { color: inherit; font-size: 0.9rem; }
 
@@ -32,13 +47,19 @@
 .day strong { font-size: 0.9rem; }
 .pace span { color: var(--muted-foreground); font-size: 0.8rem; }
 
+/* In one row with the beaches, the day goes above the pace, so as not to squeeze them. */
+@media (width >= 1100px) {
+  .options { display: grid; }
+  .day { display: flex; gap: 0.5rem; align-items: center; justify-content: space-between; }
+}
+
 @media (width < 1100px) {
   .menu { grid-template-columns: 1fr 1fr; }
   .beaches { grid-column: 1 / -1; }
 }
 
 @media (width < 640px) {
-  .menu, .beaches { grid-template-columns: minmax(0, 1fr); }
+  .menu, .beaches { display: flex; flex-direction: column; align-items: stretch; }
 }
 
 /* A record goes beside its beach's name here, so that the whole menu fits an upright phone. */
@@ -50,7 +71,9 @@
 }
 
 @media (height < 640px) and (width >= 520px) and (orientation: landscape) {
-  .menu, .beaches { grid-template-columns: minmax(0, 1fr); gap: 0.35rem; }
+  .menu, .beaches { display: flex; flex-direction: column; align-items: stretch; gap: 0.35rem; }
+  .alert, .carry-on { padding: 0.2rem 0.5rem; line-height: 1.25; }
+  .alert, .carry-on small { font-size: 0.8rem; }
   .beach { padding: 0.2rem 0.5rem; }
   .options button { padding-inline: 0.4rem; font-size: 0.8rem; }
   .day { display: flex; gap: 0.5rem; align-items: center; }

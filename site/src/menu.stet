@@ -11,6 +11,7 @@ import ./stars { Record }
 import ./weather { clock }
 
 pub view Menu() {
+  live warning = links.warning(game.today)
   live offer = kept.offer()
   live is_offer_linked = @offer is some(linked) and links.names(linked)
 
@@ -19,11 +20,15 @@ pub view Menu() {
   var starts_with_focus = not @is_offer_linked
 
   <section class="menu" aria-label="New day">
-    if links.warning(game.today) is some(warning) {
-      <p class="alert warning" role="alert">{warning}</p>
-    }
-    if @offer is some(unfinished) {
-      <CarryOn unfinished={unfinished} is_linked={@is_offer_linked}/>
+    if @warning is not none or @offer is not none {
+      <div class="notices">
+        if @warning is some(warning) {
+          <p class="alert warning" role="alert"><Icon name={icons.triangle_alert}/>{warning}</p>
+        }
+        if @offer is some(unfinished) {
+          <CarryOn unfinished={unfinished} is_linked={@is_offer_linked}/>
+        }
+      </div>
     }
     <div class="beaches" role="group" aria-label="Beach">
       for beach in Beach.all { <BeachCard beach={beach}/> }
