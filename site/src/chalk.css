@@ -28,6 +28,6 @@ text { font-size: 20px; font-weight: 700; text-anchor: middle; }
 }
 
 @media (width < 640px) {
-  text { font-size: 26px; translate: 0 calc(2px * var(--zoom)); }
+  text { font-size: 28px; translate: 0 calc(3px * var(--zoom)); }
   .reach line { stroke-width: calc(6px * var(--zoom)); stroke-dasharray: none; }
 }
