@@ -169,3 +169,19 @@ test "a link's warning and Carry on stay in view, on a phone or a laptop" {
     if height >= 650 { expect tab.bounding_box(css("main")).height <= F64(height) }
   }
 }
+
+test "the notice that a brake couldn't be saved covers neither the boardwalk nor the big button" {
+  set_time_limit(240s)
+  tab = start_game()
+  tab.set_storage_full(true)
+  tab.press("space")
+  covered = ([(390, 844)] + windows().chunks(4).map(chunk => chunk[0])).filter(
+    ((width, height)) => {
+      tab.resize(width, height)
+      notice = tab.bounding_box(css("#notices", showing: "couldn't be saved"))
+      tab.bounding_boxes(css(".planks, #press")).any(box => box.overlaps(notice))
+    }
+  )
+
+  expect covered == []
+}
