@@ -74,6 +74,9 @@ button.big {
   touch-action: manipulation;
 }
 
+/* Stet says that a save failed at the foot of the window, which is where the big button is. */
+#notices { top: 0.25rem; bottom: auto; }
+
 /* Whatever belongs to a seller takes its color from --seller. */
 .seller-you { --seller: #e02f73; }
 .seller-nonna { --seller: #0f8f78; }
