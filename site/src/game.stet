@@ -135,6 +135,7 @@ task keep_rolling {
   }
 }
 
+// While this runs, the second half of a double press on "Carry on" can't end the hour.
 action settle_in() {
   restart if running
 

@@ -34,7 +34,9 @@ pub live crowd_zoom = min(1.0 + F64(@row_height - least_row_height) / 70.0, 1.9)
 
 // Gives the picture the shape of the box that it's drawn in, unless that's too low for it.
 pub fn fit(box_width: F64, box_height: F64) {
-  @height = max((F64(width) * box_height / box_width).round().to_int() else 0, least_height)
+  // A box that's hidden has no width, and so no shape.
+  fitted = (F64(width) * box_height / box_width).round().to_int() else return
+  @height = max(fitted, least_height)
 }
 
 pub fn lane_x(lane: Int) -> Int { margin + lane * lane_width }
