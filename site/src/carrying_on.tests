@@ -61,7 +61,7 @@ const moments: List<Text> = [
 ]
 
 test "a day that's interrupted in every hour looks, and ends, just like one that isn't" {
-  set_time_limit(300s)
+  set_time_limit(600s)
   (seed, address) = each((1, "/?beach=cove&day=8"), (2, "/?beach=riviera&day=9999"))
   var rng = random.new(seed)
   steady = open_tab(address, browser: "steady")

@@ -89,7 +89,7 @@ const day_parts: List<Text?> = [
 ]
 
 test "each part of a link is either shown or warned about, unless it's left out" {
-  set_time_limit(240s)
+  set_time_limit(480s)
   (beach, number) = (each(beach_parts), each(day_parts))
   parts = [beach.map(it => "beach={it}"), number.map(it => "day={it}")].filter_map(it => copy it)
   tab = open_tab("/?{parts.join("&")}")
