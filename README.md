@@ -10,8 +10,9 @@ who sold what, where the carts stood and how far people had to walk.
 Choose one of three beaches and a pace, and start the day. Press Space, the Brake button or the beach
 to park at the pink mark. Each towel has the color of the cart that its owner would buy from, and a
 colored line shows how far a rival can move. After each hour, tiles show what you would have sold at
-every free place, and a place that was taken when you braked has that rival's color and initial. M
-mutes the bells, and ? shows the rules.
+every free place. The best is filled in pink, yours has a dark ring that's tied to your cart, and a
+place that was taken when you braked has that rival's color and initial. M mutes the bells, and ?
+shows the rules.
 
 A day's number decides its tide and its crowd, so a link such as `?beach=spit&day=3` gives a friend
 the same day. The menu names its day, and "Another day" draws a different one. Once you start, or
@@ -35,6 +36,34 @@ never covers a button.
     stet release        # writes the site to site/dist
 
 The page is written in Stet, whose pages are experimental. It has only been tried in Chromium.
+
+## Practice
+
+In practice the cart doesn't roll. You try a place, see the replies, park, and take it back if you
+like. The heading says "Practice" throughout.
+
+- **"Practice" on the menu** opens its beach and day at 10 am.
+- **"Practice from" on any closing screen** opens the hour that's chosen beside it, with the earlier
+  ones as they were played. It suggests the hour that fell the most cones short of its best place,
+  and of equals the earliest.
+- **The mark starts at your place,** or where you had parked if you've just reopened the hour or
+  taken it back. The left and right arrow keys and buttons move it to the next free place on that
+  side, if there is one. As with any shortcut, a key that's held down counts once.
+- **Pressing the beach moves the mark** to the nearest place, and doesn't park. If that's taken, it
+  goes to the nearest free one, and of two the left.
+- **A try shows exactly what parking there gives,** in practice or in a real game. Each cart is drawn
+  where it stands, and an arrow leads to an outline where a rival would move. The bubbles, the towels
+  and the line under the beach give the sales after those replies.
+- **"Park", or Space,** plays the hour as usual, and only then do the tiles show.
+- **"Take back", or Backspace,** leaves the day exactly as it was before the latest parking. It works
+  from that parking until the next one or closing up, and can be repeated back to 10 am, through
+  hours that came from a real day too.
+- **A practice closes** with the chart and the goals' figures, but no stars and no challenge. If it
+  began from a real day's closing, even by way of other practices, it compares its sales with that
+  day's. "Replay this day" and "Play a new day" start real games.
+- **Practice never changes a record or the kept game,** and isn't kept itself. Leaving asks nothing,
+  and a reload opens the menu at its beach and day.
+- **A real game never shows a try or takes back a brake.**
 
 ## Carrying on
 
