@@ -15,6 +15,8 @@ text { font-size: 20px; font-weight: 700; text-anchor: middle; }
 .level { fill: color-mix(in srgb, var(--seller) 28%, white); }
 .tile text { fill: #3b2c35; font-weight: 500; }
 .best .level { fill: var(--seller); stroke: white; stroke-width: 2.5; }
+.ring { fill: #1f1620; stroke: #1f1620; stroke-width: 4.5; stroke-linejoin: round; }
+.ring rect { fill: none; }
 .taken rect { fill: var(--seller); }
 .best text, .taken text { fill: white; font-weight: 800; }
 

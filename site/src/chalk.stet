@@ -34,7 +34,7 @@ pub view Bubble(seller: Seller, place: Place, cones: Int, is_rolling: Bool, has_
 }
 
 // What a cart would sell at each place. The better a place is, the more its tile is filled.
-pub view Tiles(seller: Seller, prospects: List<Prospect>) {
+pub view Tiles(seller: Seller, prospects: List<Prospect>, parked: Place? = none) {
   live most = prospects.map(prospect => prospect.cones).max() else 0
 
   <g class="tiles seller-{seller.name}">
@@ -43,13 +43,24 @@ pub view Tiles(seller: Seller, prospects: List<Prospect>) {
       <g
         class="tile"
         class.best={prospect.cones == @most}
+        class.yours={prospect.place == parked}
         transform={tile_position(prospect.place)}
       >
         <rect class="slate" x="-21" width="42" height="33" rx="4"/>
         <rect class="level" x="-21" y={33 - filled} width="42" height={filled} rx="4"/>
+        if prospect.place == parked { <Ring place={prospect.place}/> }
         <text y="24">{prospect.cones}</text>
       </g>
     }
+  </g>
+}
+
+// This goes round the tile where the player parked, and ties it to their cart.
+view Ring(place: Place) {
+  <g class="ring">
+    <rect x="-21" width="42" height="33" rx="4"/>
+    <path d="M 0 0 V {(stage.parked_y - tile_top(place)) / stage.zoom - 6}"/>
+    <path d="M -6 0 L 0 -6 L 6 0"/>
   </g>
 }
 
@@ -64,7 +75,9 @@ pub view Taken(seller: Seller, place: Place) {
 // In the tall frame a figure is nearly two places wide, so every other place has its own above.
 fn is_staggered(place: Place) -> Bool { stage.frame == :tall and place % 2 == 0 }
 
-fn tile_position(place: Place) -> Text {
+fn tile_top(place: Place) -> Int {
   rise = if is_staggered(place) { 71 } else { 36 }
-  "translate({place_x(place)} {stage.frame.curb_top - rise * stage.zoom})"
+  stage.frame.curb_top - rise * stage.zoom
 }
+
+fn tile_position(place: Place) -> Text { "translate({place_x(place)} {tile_top(place)})" }

@@ -49,3 +49,23 @@ test "the place that the review names does sell that much" {
   await_button(tab, "Next hour")
   expect commentary(tab).starts_with("You sold 33 cones. Perfect!")
 }
+
+test "the tile where the player parked has a ring, whether or not it's the best" {
+  set_time_limit(120s)
+  (place, sold, best_and_yours) = each((12, "32", 0), (13, "33", 1))
+  tab = start_game()
+  roll_to(tab, place)
+  tab.press("space")
+  await_button(tab, "Skip ahead")
+  expect tab.count(css(".tile")) > 0 and tab.count(css(".ring")) == 0
+
+  await_button(tab, "Next hour")
+  expect tab.texts(css(".tile.yours:has(.ring)")) == [sold] and tab.count(css(".ring")) == 1
+  expect tab.attribute(css(".tile.yours"), "transform") == "translate({place * 48} 196)"
+  expect tab.count(css(".tile.best.yours")) == best_and_yours
+
+  // On an upright phone these two are in different rows, and either ring still meets the cart.
+  tab.resize(390, 844)
+  wait(1s)
+  expect tab.bounding_box(css(".ring")).overlaps(tab.bounding_box(css(".cart.seller-you")))
+}

@@ -61,7 +61,7 @@ pub view Beach() {
     }
     if game.phase == :reviewing {
       start = game.today.hours[game.hour].start
-      <chalk.Tiles seller={:you} prospects={start.hindsight()}/>
+      <chalk.Tiles seller={:you} prospects={start.hindsight()} parked={game.carts.places[player]}/>
       for rival in 1..game.sellers.size {
         <chalk.Taken seller={game.sellers[rival]} place={start.carts.places[rival]}/>
       }

@@ -149,6 +149,7 @@ fn watch_review(tab: BrowserTab, lanes: [Int], places: [Int], options: [(Int, In
   expect next_remark(tab) == "You sold {sold.with_noun("cone", "cones")}. {verdict}{note}"
   expect_beach(tab, lanes, places)
   expect_tiles(tab, 0, options)
+  expect tab.attribute(css(".tile.yours"), "transform") == "translate({48 * (places[0] + 1)} 196)"
   expect place_of(tab, "you") == places[0] + 1 and tab.count(css(".cone")) == lanes.size
 }
 
