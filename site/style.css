@@ -12,10 +12,11 @@ html, body { background: var(--page); }
 
 /* The page is as wide as it can be with the beach and the brake both in the window. */
 main {
+  --widest-page: max(56rem, (100dvh - 14rem) * 2.1 + 2rem);
   display: grid;
   grid-template-columns: minmax(0, 1fr);
   gap: 0.75rem;
-  width: min(100%, max(56rem, (100dvh - 14rem) * 2.1 + 2rem));
+  width: min(100%, var(--widest-page));
   margin: auto;
   padding: 0.75rem 1rem 1rem;
 }
@@ -41,9 +42,15 @@ h1 { margin: 0 auto 0 0; color: var(--primary-text); font-size: clamp(0.9rem, 4.
   .pitch { order: 1; width: 100%; }
 }
 
-/* The beach makes room for the menu's notices, so that they don't push its buttons out of sight. */
+/* The beach gives up just the height that the menu's notices need to keep its buttons in sight. */
 @media (width >= 900px) and (height >= 640px) {
-  main:has(.notices) .stage { justify-self: center; width: min(100%, (100dvh - 22rem) * 2.07); }
+  main:has(.notices) {
+    grid-template-rows: auto minmax(0, calc((min(100vw, var(--widest-page)) - 2rem) * 580 / 1200)) max-content;
+    align-content: start;
+    height: 100dvh;
+  }
+
+  main:has(.notices) .stage { justify-self: center; height: 100%; }
 }
 
 /* The words keep their room, so that the clock doesn't shift as the weather changes. */

@@ -166,8 +166,34 @@ test "a link's warning and Carry on stay in view, on a phone or a laptop" {
     }
 
     expect not tab.overflows_horizontally(css("html"))
-    if height >= 650 { expect tab.bounding_box(css("main")).height <= F64(height) }
+    if height >= 650 {
+      expect tab.bounding_box(css("main")).height <= F64(height)
+      expect is_inside(tab.bounding_box(css(".menu")), width, height)
+    }
   }
+}
+
+// The whole menu shows, and the beach is as wide as it is unless the window has no height left.
+fn is_room_used(tab: BrowserTab, width: Int, height: Int) -> Bool {
+  tab.resize(width, height)
+  [beach, menu] = tab.bounding_boxes(css(".stage svg, .menu")) else return false
+
+  is_inside(menu, width, height)
+    and not beach.overlaps(menu)
+    and (beach.width / beach.height - 1200.0 / 580.0).abs() < 0.01
+    and ((beach.width - menu.width).abs() < 1.0 or is_at_bottom(menu, height))
+}
+
+test "on a laptop, the beach has all the room that a menu with Carry on leaves" {
+  set_time_limit(240s)
+  start_game().press("space")
+  tab = open_tab("/")
+  expect tab.is_visible("Carry on") and is_room_used(tab, 1280, 800)
+  expect tab.bounding_box(css(".stage svg")).width >= 1150.0
+
+  laptops =
+    [(900, 640), (1024, 700), (1366, 650)] + windows().filter(it => it.0 >= 900 and it.1 >= 640)
+  expect laptops.filter(((width, height)) => not is_room_used(tab, width, height)) == []
 }
 
 test "the notice that a brake couldn't be saved covers neither the boardwalk nor the big button" {
