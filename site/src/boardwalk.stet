@@ -89,6 +89,26 @@ pub fn Carts.after_braking(self, aim: Place, heading: Side) -> Carts {
   @moved(player, @stopping_place(aim, heading))
 }
 
+// The next place on that side of `from` that's free for the player, if there is one.
+pub fn Carts.next_free(self, from: Place, side: Side) -> Place? {
+  spec step = if side == :right { 1 } else { -1 }
+  claim if result is some(next) { (next - from) * step > 0 and @is_free_for(player, next) }
+
+  // No free place is passed over.
+  claim every place in 0..place_count {
+    if (place - from) * step > 0 and @is_free_for(player, place) {
+      result is some(next) and (place - next) * step >= 0
+    }
+  }
+
+  for distance in 1..place_count {
+    place = try Place.of(if side == :right { from + distance } else { from - distance })
+    if @is_free_for(player, place) { return place }
+  }
+
+  none
+}
+
 // Compares two offsets from the same point. If they're the same size, the one on `side` wins.
 pub fn is_nearer(offset: Int, other: Int, side: Side) -> Bool {
   if offset.abs() != other.abs() { return offset.abs() < other.abs() }

@@ -27,3 +27,10 @@ test "braking moves the player's cart alone, and past a taken place whichever wa
   expect carts.after_braking(10, :right).places == [11, 10, 20]
   expect carts.after_braking(10, :left).places == [9, 10, 20]
 }
+
+test "the next free place passes over rivals, but not the player's own place or an end" {
+  carts = carts_at([3, 10, 11, 23])
+  expect carts.next_free(9, :right) == 12 and carts.next_free(12, :left) == 9
+  expect carts.next_free(2, :right) == 3 and carts.next_free(1, :left) == 0
+  expect carts.next_free(0, :left) is none and carts.next_free(22, :right) is none
+}

@@ -71,6 +71,13 @@ pub fn Day.weather(self, time: F64) -> Weather { weather_on(@beach, @number, tim
 
 pub fn Day.is_over(self) -> Bool { @hours.size == hour_count }
 
+// The next hour as it would go with the player at `place`, or none if they can't park there.
+pub fn Day.preview(self, place: Place) -> Hour? {
+  if @is_over() or not @carts.is_free_for(player, place) { return none }
+  customers = crowd.customers(@crowds[@hours.size])
+  Standoff { customers, carts: @carts, reaches: @reaches }.play(place)
+}
+
 // Plays the next hour with the player at `place`. It's refused if a rival is there, or after
 // closing.
 pub fn Day.park(edit self, place: Place) -> Bool {
@@ -86,12 +93,37 @@ pub fn Day.park(edit self, place: Place) -> Bool {
   // What has been sold stays sold.
   claim every i in 0..old @hours.size { @hours[i] == (old @hours)[i] }
 
-  if @is_over() or not @carts.is_free_for(player, place) { return false }
-  customers = crowd.customers(@crowds[@hours.size])
-  played = Standoff { customers, carts: @carts, reaches: @reaches }.play(place)
+  // What a try shows is exactly what parking there gives.
+  claim (old self).preview(place) == if result { some(@hours[@hours.size - 1]) } else { none }
+
+  played = @preview(place) else return false
   @carts = played.carts()
   @hours.push(played)
   true
+}
+
+// The day as it was when this hour began, with the earlier ones as they were played.
+pub fn Day.reopened(self, hour: Int) -> Day {
+  require 0 <= hour < @hours.size
+  claim result.beach == @beach and result.number == @number and result.crowds == @crowds
+  claim result.hours == @hours[..hour] and result.carts == @hours[hour].start.carts
+
+  // The place where the player had parked is open again, and would give the same hour.
+  claim result.preview(@hours[hour].carts().places[player]) == @hours[hour]
+
+  Day { ..self, hours: @hours[..hour], carts: @hours[hour].start.carts }
+}
+
+// Taking back a parking leaves the day exactly as it was before that parking.
+pub proof fn taking_back_undoes(before: Day, place: Place) {
+  claim after_parking(before, place).hours.size == before.hours.size
+    or after_parking(before, place).reopened(before.hours.size) == before
+}
+
+spec fn after_parking(before: Day, place: Place) -> Day {
+  var day = before
+  _ = day.park(place)
+  day
 }
 
 // Where the player has parked, hour by hour.

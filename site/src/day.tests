@@ -61,3 +61,21 @@ test "a day is replayed from its parkings" (beach: Beach, number: DayNumber, tri
   expect replay(beach, number, day.parkings()) == day
   expect (replay(beach, number, tries) is none) == (day.hours.size < tries.size)
 }
+
+test "a try is what parking gives, and any hour reopens as it was" (
+  beach: Beach,
+  number: DayNumber,
+  tries: List<Place>,
+) {
+  set_time_limit(120s)
+  var day = Day(beach, number), earlier = List<Day>()
+  for place in tries {
+    (before, tried) = (copy day, day.preview(place))
+    expect day.park(place) == (tried is not none)
+    if tried is none { continue }
+    expect day.hours.last() == tried
+    earlier.push(before)
+  }
+
+  for hour, before in earlier { expect day.reopened(hour) == before }
+}
