@@ -26,9 +26,11 @@ main {
 .stage svg { position: absolute; width: 100%; height: 100%; }
 
 .stage .can-brake { cursor: pointer; touch-action: none; }
+.stage .can-try { cursor: pointer; touch-action: manipulation; }
 
 main > header { display: flex; flex-wrap: wrap; gap: 0.25rem 1.5rem; align-items: center; }
 h1 { margin: 0 auto 0 0; color: var(--primary-text); font-size: clamp(0.9rem, 4.6vw, 1.6rem); font-weight: 800; }
+h1.practice { padding: 0.1em 0.7em; border-radius: 1em; background: var(--primary-text); color: var(--page); }
 
 .pitch { margin: 0; font-size: 1rem; }
 .tools { display: flex; }

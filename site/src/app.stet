@@ -28,7 +28,11 @@ var shows_help = false
 view Page() {
   <main on.keydown={press_key(event)}>
     <header>
-      <h1>"The Ice Cream Standoff"</h1>
+      if game.is_practice {
+        <h1 class="practice">"Practice"</h1>
+      } else {
+        <h1>"The Ice Cream Standoff"</h1>
+      }
       if game.is_playing { <Conditions/> }
       if game.phase == :choosing {
         <p class="pitch">
@@ -57,8 +61,10 @@ fn press_key(event: KeyEvent) {
     return
   }
 
-  match @listener.press(event, keys.available(game.is_playing)) {
+  match @listener.press(event, keys.available(game.is_playing, game.is_practice)) {
     some(:press) => game.press()
+    some(:left) => game.step_mark(:left)
+    some(:right) => game.step_mark(:right)
     some(:sound) => settings.toggle_sound()
     some(:help) => @shows_help = true
     none => return
@@ -97,7 +103,7 @@ view Tool(label: Str, children: view(), ...button) {
 }
 
 fn leave() {
-  if game.is_playing and not game.today.hours.is_empty() {
+  if game.is_playing and not game.is_practice and not game.today.hours.is_empty() {
     is_sure = await dialog.confirm(
       "Leave before closing?",
       detail: "Today's sales will be lost.",

@@ -74,7 +74,9 @@ view NextSteps() {
   <div class="next-steps">
     <p id="notice" class="notice" role="status">{@notice}</p>
     <div class="row">
-      <button disabled={not @is_ready} on.click={copy_challenge()}>"Challenge a friend"</button>
+      if not game.is_practice {
+        <button disabled={not @is_ready} on.click={copy_challenge()}>"Challenge a friend"</button>
+      }
       <button disabled={not @is_ready} on.click={play(game.today.number)}>"Replay this day"</button>
       <button
         class="primary"
@@ -102,17 +104,19 @@ fn headline() -> Text {
 }
 
 view Goals() {
-  <ul class="goals" aria-label="Stars">
+  <ul class="goals" aria-label={if game.is_practice { "Goals" } else { "Stars" }}>
     for goal in game.goals {
       <li class.met={goal.is_met}>
-        <span
-          class="star"
-          class.earned={goal.is_met}
-          role="img"
-          aria-label={if goal.is_met { "Earned" } else { "Missed" }}
-        >
-          <Icon name={icons.star}/>
-        </span>
+        if not game.is_practice {
+          <span
+            class="star"
+            class.earned={goal.is_met}
+            role="img"
+            aria-label={if goal.is_met { "Earned" } else { "Missed" }}
+          >
+            <Icon name={icons.star}/>
+          </span>
+        }
         <span>"{goal.title} " <small>"({goal.progress})"</small></span>
       </li>
     }

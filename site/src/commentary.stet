@@ -10,6 +10,7 @@ pub fn current() -> Text {
       "It's day {game.today.number} at {game.today.beach.title}. Here we go!"
     :shifting => "The shade and the tide move, and so does the crowd."
     :rolling => advice(game.hour)
+    :trying => describe_try(game.tried())
     :braking => "You park at place {game.carts.places[player] + 1}."
     :weighing(rival) => "{game.sellers[rival].title} counts the customers at each place in reach…"
     :moving(rival) => describe_move(game.today.hours[game.hour], rival)
@@ -27,6 +28,17 @@ table advice(hour: Int) -> Str {
   5    => "The worst of the heat is over, and the sea is tempting people back."
   6    => "People are starting to go home. Make the rest count."
   else => "Last orders!"
+}
+
+fn describe_try(tried: Hour) -> Text {
+  places = tried.carts().places
+  var line = "At place {places[player] + 1} you'd sell {tried.sales[player]}."
+  for rival in 1..places.size {
+    reply = if places[rival] == tried.start.carts.places[rival] { "stay at" } else { "move to" }
+    line.add(" {game.sellers[rival].title} would {reply} {places[rival] + 1}.")
+  }
+
+  line
 }
 
 fn describe_move(played: Hour, rival: Int) -> Text {

@@ -8,6 +8,8 @@
 
 .commentary { margin: 0; font-size: 1.05rem; line-height: 1.4; text-wrap: pretty; }
 
+.practice-buttons { display: flex; gap: 0.375rem; }
+
 @media (width < 900px) {
   .dock { grid-template-columns: minmax(0, 1fr); }
 

@@ -1,4 +1,6 @@
-// The controls under the beach: the score, a line about what's happening, and the one button.
+// The controls under the beach: the score, a line about what's happening, and the buttons.
+import icons { Icon }
+import ./boardwalk { Side }
 import ./commentary
 import ./game { Phase }
 import ./scores
@@ -7,6 +9,12 @@ pub view Dock() {
   <section class="dock" aria-label="Controls">
     <scores.Scores/>
     <p class="commentary" role="status">{commentary.current()}</p>
+    if game.is_practice {
+      <div class="practice-buttons">
+        <Step side={:left}/>
+        <Step side={:right}/>
+      </div>
+    }
 
     // A click only comes when the mouse is let go, which is late for a brake. So a pointer acts as
     // it goes down, and the only clicks that count are those that no pointer made.
@@ -18,17 +26,29 @@ pub view Dock() {
       on.pointerdown={if event.button == 0 { game.press() }}
       on.click={if event.click_count == 0 { game.press() }}
     >
-      {button_label(game.phase, game.is_last_hour)}
+      {button_label(game.phase, game.is_last_hour, game.is_practice)}
     </button>
   </section>
 }
 
-table button_label(phase: Phase, is_last_hour: Bool) -> Str {
-  :rolling                   | _     => "Brake!"
-  :braking                   | _     => "Braking…"
-  :weighing(_) or :moving(_) | _     => "Skip ahead"
-  :selling                   | _     => "Selling…"
-  :shifting                  | _     => "Get ready…"
-  _                          | false => "Next hour"
-  _                          | true  => "Close up"
+view Step(side: Side) {
+  <button
+    aria-label="Move the mark {side.name}"
+    aria-disabled={game.phase != :trying}
+    on.click={if not game.is_stray(event) { game.step_mark(side) }}
+  >
+    <Icon name={if side == :left { icons.arrow_left } else { icons.arrow_right }}/>
+  </button>
+}
+
+table button_label(phase: Phase, is_last_hour: Bool, is_practice: Bool) -> Str {
+  :rolling                   | _     | _     => "Brake!"
+  :trying                    | _     | _     => "Park"
+  :braking                   | _     | false => "Braking…"
+  :braking                   | _     | true  => "Parking…"
+  :weighing(_) or :moving(_) | _     | _     => "Skip ahead"
+  :selling                   | _     | _     => "Selling…"
+  :shifting                  | _     | _     => "Get ready…"
+  _                          | false | _     => "Next hour"
+  _                          | true  | _     => "Close up"
 }

@@ -1,9 +1,10 @@
 // The state of play. The rules settle a whole hour as soon as the player brakes, and the phases
 // then show it a move at a time.
 import ./beaches { Beach }
-import ./boardwalk { Carts, player }
+import ./boardwalk { Carts, Place, Side, player }
 import ./crowd
 import ./day { Day, DayNumber }
+import ./hour { Hour }
 import ./kept
 import ./links
 import ./market
@@ -20,6 +21,7 @@ pub type Phase =
   | choosing
   | shifting
   | rolling
+  | trying
   | braking
   | weighing(rival: Int)
   | moving(rival: Int)
@@ -30,6 +32,10 @@ pub type Phase =
 pub var today = links.opening_day()
 pub var phase = Phase.choosing
 pub var rolling_cart = Roll.from(0)
+
+// In practice, each hour has tries where a real game's cart would roll. `mark` is what's tried.
+pub var is_practice = false
+var mark: Place = 0
 
 // This is the hour that's shown, and `time` catches up with it while the tide and the shadows move.
 pub var hour = 0
@@ -49,10 +55,14 @@ pub live is_rolling = @phase is :choosing | :rolling
 
 // The boardwalk as a press would leave it, and the player's place there.
 live if_braked = @today.carts.after_braking(@rolling_cart.aim(), @rolling_cart.heading)
-pub live target = @if_braked.places[player]
+pub live target = if @phase == :trying { @mark } else { @if_braked.places[player] }
+
+// The whole hour as parking at the mark would play it.
+pub fn tried() -> Hour { @today.preview(@mark) else panic("the mark isn't on a free place") }
 
 pub live carts: Carts = match @phase {
   :choosing | :rolling => @if_braked
+  :trying => tried().carts()
   :braking => @today.hours[@hour].stages[player]
   :weighing(rival) => @today.hours[@hour].stages[rival - 1]
   :moving(rival) => @today.hours[@hour].stages[rival]
@@ -73,7 +83,10 @@ pub live summaries = if @phase == :closed { @today.hours.map(summary.summarize) 
 pub live goals = stars.goals(@summaries, @totals)
 
 // Puts aside whatever was going on, and shows this day's morning.
-pub fn visit(beach: Beach, number: DayNumber) { show(Day(beach, number), :choosing, 0) }
+pub fn visit(beach: Beach, number: DayNumber) {
+  @is_practice = false
+  show(Day(beach, number), :choosing, 0)
+}
 
 // Returns to the end of the kept game's last hour.
 pub fn carry_on() {
@@ -97,12 +110,33 @@ pub fn start() {
   start_hour(0)
 }
 
-// The game has one button, and this is what it does.
+pub fn start_practice() {
+  (@is_practice, @mark) = (true, @today.carts.places[player])
+  show(@today, :trying, 0)
+  settle_in()
+}
+
+pub fn step_mark(side: Side) {
+  if @today.carts.next_free(@mark, side) is some(next) { move_mark(next) }
+}
+
+// If a rival is there, the mark goes to the nearest free place, and of two the left.
+pub fn move_mark(aim: Place) {
+  if @phase != :trying { return }
+  @mark = @today.carts.stopping_place(aim, :left)
+  settle_in.stop()
+}
+
+// Whether this is the second half of the double click that opened a practice.
+pub fn is_stray(click: PointerEvent) -> Bool { click.click_count > 1 and settle_in.running }
+
+// The game has one big button, and this is what it does.
 pub fn press() {
   if @is_busy { return }
 
   match @phase {
     :rolling => brake()
+    :trying => if @today.park(@mark) { show_replies() }
     :weighing(_) | :moving(_) => skip_replies()
     :reviewing => if @is_last_hour { close() } else { start_hour(@hour + 1) }
     :braking | :selling | :shifting | :choosing | :closed => return
@@ -118,6 +152,8 @@ pub fn brake() {
 
 fn close() {
   @phase = :closed
+  if @is_practice { return }
+
   kept.forget()
   records.add(@today.beach, stars.earned(@summaries, @totals))
 }
@@ -135,7 +171,7 @@ task keep_rolling {
   }
 }
 
-// While this runs, the second half of a double press on "Carry on" can't end the hour.
+// While this runs, the second half of a double press on "Carry on" or "Practice" can't play on.
 action settle_in() {
   restart if running
 
@@ -174,7 +210,8 @@ action start_hour(next: Int) {
   restart if running
 
   (@phase, @hour) = (:shifting, next)
-  @rolling_cart = Roll.from(@today.carts.places[player])
+  @mark = @today.carts.places[player]
+  @rolling_cart = Roll.from(@mark)
   (from, started) = (@time, await Window.next_frame())
   var done = 0.0
   while done < 1.0 {
@@ -182,5 +219,5 @@ action start_hour(next: Int) {
     @time = from + (F64(next) - from) * done
   }
 
-  @phase = :rolling
+  @phase = if @is_practice { :trying } else { :rolling }
 }

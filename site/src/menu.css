@@ -47,8 +47,14 @@
 .day strong { font-size: 0.9rem; }
 .pace span { color: var(--muted-foreground); font-size: 0.8rem; }
 
-/* In one row with the beaches, the day goes above the pace, so as not to squeeze them. */
+.starts { display: flex; gap: 0.4rem 0.5rem; }
+.starts .big { flex: 1 1 auto; min-width: 0; }
+.practice { height: auto; min-height: 2.25rem; border-radius: 2rem; font: 800 1rem var(--font-heading); }
+
+/* In one row with the beaches, the rest is stacked in twos, so as not to squeeze them. */
 @media (width >= 1100px) {
+  .starts { flex-direction: column; min-width: 13rem; }
+  .starts .big { min-height: 3.1rem; }
   .options { display: grid; }
   .day { display: flex; gap: 0.5rem; align-items: center; justify-content: space-between; }
 }
@@ -75,6 +81,8 @@
   .alert, .carry-on { padding: 0.2rem 0.5rem; line-height: 1.25; }
   .alert, .carry-on small { font-size: 0.8rem; }
   .beach { padding: 0.2rem 0.5rem; }
+  .starts { flex-flow: row wrap; }
+  .starts button { flex-grow: 1; padding-inline: 0.5rem; }
   .options button { padding-inline: 0.4rem; font-size: 0.8rem; }
   .day { display: flex; gap: 0.5rem; align-items: center; }
 }

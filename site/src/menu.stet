@@ -40,14 +40,17 @@ pub view Menu() {
       </div>
       <Paces/>
     </div>
-    <button
-      class="big"
-      class.primary={not @is_offer_linked}
-      autofocus={@starts_with_focus}
-      on.click={game.start()}
-    >
-      "Start the day"
-    </button>
+    <div class="starts">
+      <button
+        class="big"
+        class.primary={not @is_offer_linked}
+        autofocus={@starts_with_focus}
+        on.click={game.start()}
+      >
+        "Start the day"
+      </button>
+      <button class="practice" on.click={game.start_practice()}>"Practice"</button>
+    </div>
   </section>
 }
 

@@ -24,7 +24,9 @@ pub view Beach() {
     style.--zoom={stage.zoom}
     style.--crowd-zoom={stage.crowd_zoom}
     class.can-brake={game.phase == :rolling}
+    class.can-try={game.phase == :trying}
     on.pointerdown={if event.button == 0 { game.brake() }}
+    on.mousedown={try_place(event)}
   >
     <scenery.Sky weather={@weather}/>
     <scenery.Skyline landmarks={game.today.beach.layout().landmarks}/>
@@ -69,13 +71,20 @@ pub view Beach() {
   </svg>
 }
 
+// Unlike pointerdown, this event counts its clicks. A finger's tap sends it too.
+fn try_place(press: PointerEvent) {
+  if press.button == 0 and not game.is_stray(press) {
+    game.move_mark(stage.place_near(press.x / press.width))
+  }
+}
+
 view Markings() {
   match game.phase {
-    :choosing | :rolling | :braking => {
+    :choosing | :rolling | :trying | :braking => {
       for rival in 1..game.sellers.size {
         <chalk.Reach seller={game.sellers[rival]} place={game.carts.places[rival]}/>
       }
-      if game.is_rolling { <carts.Target place={game.target}/> }
+      if game.phase != :braking { <carts.Target place={game.target}/> }
     }
     :weighing(rival) | :moving(rival) => {
       <chalk.Tiles

@@ -66,6 +66,40 @@ pub fn play_day(tab: BrowserTab, places: [Int]) {
   wait(1s)
 }
 
+// Opens a practice at 10 am.
+pub fn start_practice(address: Str = "/?beach=spit&day=3") -> BrowserTab {
+  tab = open_tab(address)
+  tab.set_frame_rate(4)
+  tab.click("Practice")
+  wait(500ms)
+  tab
+}
+
+// Presses the sand, this many units from the picture's left edge.
+pub fn press_beach(tab: BrowserTab, x: Int) {
+  tab.point_at(css(".stage svg"), F64(x), 560.0)
+  tab.pointer_down()
+  tab.pointer_up()
+}
+
+// Plays from an hour's tries to its review.
+pub fn practice_hour(tab: BrowserTab, place: Int) {
+  press_beach(tab, 48 * place)
+  tab.press("space")
+  wait(700ms)
+  tab.press("space")
+  wait(1500ms)
+}
+
+// Parks at these places in turn, and goes on from the last to the next hour or the closing.
+pub fn practice_hours(tab: BrowserTab, places: [Int]) {
+  for place in places {
+    practice_hour(tab, place)
+    tab.press("space")
+    wait(2s)
+  }
+}
+
 pub fn commentary(tab: BrowserTab) -> Text { tab.texts(css(".commentary")).join("") }
 
 pub fn scores(tab: BrowserTab) -> List<Text> { tab.texts(css(".scores .total")) }

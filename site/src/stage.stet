@@ -1,5 +1,6 @@
 // Where things are in the picture. It looks inland from the sea, so the sky is at the top, and
 // then come the boardwalk, the sand and the water.
+import ./boardwalk { Place, place_count }
 import ./weather { row_count }
 
 pub const width = 1200
@@ -42,6 +43,12 @@ pub fn fit(box_width: F64, box_height: F64) {
 pub fn lane_x(lane: Int) -> Int { margin + lane * lane_width }
 
 pub fn place_x(place: Int) -> Int { lane_x(2 * place) }
+
+// The place that's nearest a point this far across the picture, where 1.0 is its right edge.
+pub fn place_near(across: F64) -> Place {
+  places = (across * F64(width) - F64(margin)) / F64(place_width)
+  places.round().to_int_clamped(0, place_count - 1)
+}
 
 // These two are for things that can be between lanes or rows.
 pub fn x_at(lane: F64) -> F64 { F64(margin) + lane * F64(lane_width) }

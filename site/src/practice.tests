@@ -1,0 +1,162 @@
+import test_tabs { BrowserTab, css, open_tab, role, wait }
+import ./playing {
+  await_button, commentary, marked_place, place_of, practice_hour, practice_hours, press_beach,
+  roll_to, scores, start_game, start_practice,
+}
+
+with test_tabs
+
+const spit = "/?beach=spit&day=3"
+const riviera = "/?beach=riviera&day=3"
+const real_day: List<Int> = [22, 9, 11, 13, 15, 14, 9, 6]
+
+fn sellers(tab: BrowserTab) -> List<Text> {
+  ["you", "nonna", "captain", "zippy"][..scores(tab).size].map(seller => copy seller)
+}
+
+fn cart_places(tab: BrowserTab) -> List<Int> { sellers(tab).map(seller => place_of(tab, seller)) }
+
+fn bubbles(tab: BrowserTab) -> List<Text> { tab.texts(css(".bubble")) }
+
+fn towels(tab: BrowserTab) -> List<Int> {
+  sellers(tab).map(seller => tab.count(css(".towel.seller-{seller}")))
+}
+
+fn says_practice(tab: BrowserTab) -> Bool { tab.texts(css("h1")) == ["Practice"] }
+
+test "the arrows move the mark over free places, and each try shows the replies" {
+  set_time_limit(120s)
+  is_by_key = each(true, false)
+  tab = start_practice()
+  wait(3s)
+  expect says_practice(tab) and tab.is_visible("10 am") and tab.is_focused("Park")
+  expect marked_place(tab) == 1 and tab.count(css(".tile")) == 0
+
+  for step, side in ["left"][..] + ["right"; 7] {
+    if is_by_key { tab.press(side) } else { tab.tap("Move the mark {side}") }
+    expect marked_place(tab) == [1, 2, 3, 4, 5, 6, 7, 9][step]
+    if step == 6 {
+      expect commentary(tab)
+        == "At place 7 you'd sell 10. Nonna Pia would move to 6. Captain Cone would move to 16."
+    }
+  }
+
+  expect commentary(tab)
+    == "At place 9 you'd sell 13. Nonna Pia would stay at 8. Captain Cone would move to 16."
+  expect bubbles(tab) == ["13", "17", "26"] and towels(tab) == [13, 17, 26]
+  expect scores(tab) == ["0", "0", "0"] and tab.count(css(".tile")) == 0
+
+  if is_by_key { tab.press("left") } else { tab.tap("Move the mark left") }
+  expect marked_place(tab) == 7
+}
+
+test "a press on the beach moves the mark to the nearest free place, and doesn't park" {
+  set_time_limit(120s)
+  tab = start_practice()
+  press_beach(tab, 48 * 18)
+  wait(3s)
+  expect marked_place(tab) == 17 and tab.is_visible("Park") and bubbles(tab) == ["7", "32", "17"]
+  expect commentary(tab)
+    == "At place 17 you'd sell 7. Nonna Pia would move to 11. Captain Cone would stay at 18."
+
+  // Places 12 and 13 meet at 600, and Captain Cone's is still the nearest at 884.
+  for (width, height) in [(1280, 800), (390, 844)] {
+    tab.resize(width, height)
+    for (x, place) in [(8, 1), (594, 12), (606, 13), (884, 17), (894, 19), (1192, 24)] {
+      press_beach(tab, x)
+      expect marked_place(tab) == place
+    }
+  }
+
+  tab.press("right")
+  expect marked_place(tab) == 24
+
+  tab.finger_down(css(".stage svg"), 480.0, 560.0)
+  tab.finger_up()
+  expect marked_place(tab) == 10 and tab.is_visible("Park")
+}
+
+test "parking gives what the try showed, in practice and in a real game" {
+  set_time_limit(120s)
+  tab = start_practice(riviera)
+  press_beach(tab, 48 * 12)
+  expect commentary(tab)
+    == "At place 12 you'd sell 5. Nonna Pia would move to 9. Captain Cone would move to 11. "
+      + "Zippy would move to 19."
+  expect bubbles(tab) == ["5", "24", "9", "18"]
+  tab.tap("Park")
+
+  real = start_game(riviera)
+  roll_to(real, 12)
+  real.press("space")
+  for either in [tab, real] {
+    await_button(either, "Next hour")
+    expect cart_places(either) == [12, 9, 11, 19] and scores(either) == ["5", "24", "9", "18"]
+    expect either.texts(css(".tile.yours")) == ["5"]
+  }
+}
+
+test "once the cart has parked, the mark is gone until the next hour, and starts at the cart" {
+  set_time_limit(120s)
+  tab = start_practice()
+  practice_hour(tab, 12)
+  tab.press("space")
+  tab.press("right")
+  press_beach(tab, 48 * 3)
+  expect tab.count(css(".target")) == 0 and tab.is_disabled("Move the mark left")
+  await_button(tab, "Park")
+  expect marked_place(tab) == 12 and tab.is_visible("11 am") and says_practice(tab)
+}
+
+test "a double press on Practice neither parks nor moves the mark" {
+  set_time_limit(120s)
+  tab = open_tab(spit)
+  if each(true, false) {
+    tab.double_click("Practice")
+  } else {
+    tab.press_in("Practice", "space")
+    tab.press("space")
+  }
+
+  wait(1s)
+  expect tab.is_visible("Park") and marked_place(tab) == 1
+}
+
+test "a practice earns nothing, and leaves the kept game as it was" {
+  set_time_limit(240s)
+  tab = start_game(spit)
+  roll_to(tab, 12)
+  tab.press("space")
+  tab.reload()
+  kept = tab.stored(:local, "game")
+
+  tab.set_frame_rate(4)
+  tab.click("Practice")
+  practice_hours(tab, real_day)
+  expect scores(tab) == ["342", "136", "154"] and says_practice(tab)
+  expect tab.count(css(".goals small")) == 3 and tab.count(css(".star")) == 0
+  expect tab.is_visible("Replay this day") and not tab.is_visible("Challenge a friend")
+
+  tab.reload()
+  expect tab.stored(:local, "game") == kept and tab.stored(:local, "records") is none
+  expect tab.attribute("Pine Spit", "aria-pressed") == "true" and tab.is_visible("Day 3")
+  expect tab.texts(css(".record")) == ["", "", ""]
+  expect tab.texts(css(".carry-on small")) == ["Pine Spit, day 3, 10 am"]
+  tab.click("Carry on")
+  expect cart_places(tab) == [12, 11, 16] and scores(tab) == ["5", "27", "24"]
+}
+
+test "leaving a practice asks nothing, and a reload opens the menu at its beach and day" {
+  set_time_limit(120s)
+  tab = start_practice("/")
+  address = tab.address()
+  expect address.starts_with("/?beach=cove&day=")
+  practice_hour(tab, 12)
+  if each(true, false) { tab.click("Choose a beach") } else { tab.reload() }
+  expect tab.count(role(:dialog)) == 0 and not says_practice(tab) and tab.address() == address
+  expect tab.is_visible("Day {address.cut_last('=').1 else ""}") and not tab.is_visible("Carry on")
+
+  tab.click("Start the day")
+  await_button(tab, "Brake!")
+  expect scores(tab) == ["0", "0"]
+}
