@@ -12,7 +12,7 @@
 }
 
 /* A cart grows by less than the rest, or it would hide its neighbor. */
-.cart { scale: min(var(--zoom), 1.5); }
+.cart, .outline { scale: min(var(--zoom), 1.5); }
 .cart-shadow { fill: #4b3320; opacity: 0.25; }
 .pole { fill: none; stroke: #5a4636; stroke-width: 2.5; stroke-linecap: round; }
 .canopy, .chest { fill: var(--seller); }
@@ -22,6 +22,11 @@
 .initial { fill: white; font-size: 15px; font-weight: 800; text-anchor: middle; }
 .wheel { fill: #fffaf2; stroke: #453a4d; stroke-width: 2; }
 .wheel path { stroke-width: 1; }
+
+.outline path, .outline rect { fill: white; fill-opacity: 0.6; stroke: var(--seller); stroke-width: 3; stroke-dasharray: 6 3; }
+.outline .initial { fill: var(--seller); }
+.shaft { fill: none; stroke: var(--seller); stroke-width: calc(5px * var(--zoom)); stroke-linejoin: round; }
+.arrowhead { fill: var(--seller); }
 
 /* The picture is small on a phone, so it has half as many numbers, at a larger size. */
 @media (width < 640px) {

@@ -1,6 +1,6 @@
 // The boardwalk's drawing, and the carts on it.
 import ./beaches { Seller }
-import ./boardwalk { place_count }
+import ./boardwalk { Place, place_count }
 import ./stage { place_width }
 
 pub view Planks() {
@@ -45,11 +45,40 @@ pub view Planks() {
   }
 }
 
-// This marks the place where the player's cart would stop.
-pub view Target(place: Int) {
+// This marks the place where the player's cart would stop. A long one runs down to the curb, so
+// that a cart that's parked on it can't hide it.
+pub view Target(place: Int, is_long: Bool) {
+  live height = if is_long {
+    stage.frame.curb_top - stage.boardwalk_top - 7 * stage.zoom
+  } else {
+    36 * stage.zoom
+  }
+
   <g class="target seller-you" transform="translate({stage.place_x(place)} {stage.boardwalk_top})">
-    <rect x="-21" y={5 * stage.zoom} width="42" height={36 * stage.zoom} rx="5"/>
+    <rect x="-21" y={5 * stage.zoom} width="42" height={@height} rx="5"/>
     <path d="M 0 {-28 - 6 * stage.zoom} V {4 * stage.zoom}"/>
+  </g>
+}
+
+// Where a rival would move: the outline of its cart, and an arrow to there along a track of its own.
+pub view Reply(seller: Seller, from: Place, to: Place) {
+  live y = stage.parked_y + (12 * Int(seller) - 2) * stage.zoom
+  live head = (if to > from { 11 } else { -11 }) * stage.zoom
+
+  <g class="reply seller-{seller.name}">
+    <g class="outline" style.translate="{stage.place_x(to)}px {stage.parked_y}px">
+      <path d="M -23 -50 a 23 21 0 0 1 46 0 z M 0 -50 V -33"/>
+      <rect x="-19" y="-33" width="38" height="28" rx="5"/>
+      <text class="initial" y="-13">{seller.initial}</text>
+    </g>
+    <path
+      class="shaft"
+      d="M {stage.place_x(from)} {stage.parked_y + 3} V {@y} H {stage.place_x(to) - @head}"
+    />
+    <path
+      class="arrowhead"
+      d="M {stage.place_x(to) + @head / 2} {@y} l {-3 * @head / 2} {-7 * stage.zoom} v {14 * stage.zoom} z"
+    />
   </g>
 }
 

@@ -69,7 +69,10 @@ pub live carts: Carts = match @phase {
   :selling | :reviewing | :shifting | :closed => @today.carts
 }
 
-// What each cart would sell if they all stayed where they're shown.
+// During a try the carts stand still, and `carts` is where they would end up.
+pub live standing = if @phase == :trying { @today.carts } else { @carts }
+
+// What each cart would sell if nobody moved again.
 pub live shares = market.sales(@customers, @carts)
 
 // An hour isn't in the score until its cones have been handed over.

@@ -37,11 +37,15 @@ pub view Beach() {
     for rival in 1..game.sellers.size {
       <carts.Cart
         seller={game.sellers[rival]}
-        x={F64(stage.place_x(game.carts.places[rival]))}
+        x={F64(stage.place_x(game.standing.places[rival]))}
         y={stage.parked_y}
       />
     }
     <PlayersCart/>
+    for rival in 1..game.sellers.size {
+      (from, to) = (game.standing.places[rival], game.carts.places[rival])
+      if from != to { <carts.Reply seller={game.sellers[rival]} from={from} to={to}/> }
+    }
     <people.Crowd
       people={game.people}
       carts={game.carts}
@@ -82,9 +86,9 @@ view Markings() {
   match game.phase {
     :choosing | :rolling | :trying | :braking => {
       for rival in 1..game.sellers.size {
-        <chalk.Reach seller={game.sellers[rival]} place={game.carts.places[rival]}/>
+        <chalk.Reach seller={game.sellers[rival]} place={game.standing.places[rival]}/>
       }
-      if game.phase != :braking { <carts.Target place={game.target}/> }
+      if game.phase != :braking { <carts.Target place={game.target} is_long={game.phase == :trying}/> }
     }
     :weighing(rival) | :moving(rival) => {
       <chalk.Tiles
@@ -100,14 +104,14 @@ view PlayersCart() {
   live position = if game.is_rolling {
     game.rolling_cart.position
   } else {
-    F64(game.carts.places[player])
+    F64(game.standing.places[player])
   }
 
   <carts.Cart
     seller={:you}
     x={stage.x_at(2.0 * @position)}
     y={
-      if game.is_rolling or game.phase == :shifting {
+      if game.is_rolling or (game.phase == :shifting and not game.is_practice) {
         stage.frame.rolling_y
       } else {
         stage.parked_y

@@ -1,7 +1,7 @@
 import test_tabs { BrowserTab, css, open_tab, role, wait }
 import ./playing {
-  await_button, commentary, marked_place, place_of, practice_hour, practice_hours, press_beach,
-  roll_to, scores, start_game, start_practice,
+  await_button, commentary, marked_place, place_of, position, practice_hour, practice_hours,
+  press_beach, roll_to, scores, start_game, start_practice,
 }
 
 with test_tabs
@@ -15,6 +15,15 @@ fn sellers(tab: BrowserTab) -> List<Text> {
 }
 
 fn cart_places(tab: BrowserTab) -> List<Int> { sellers(tab).map(seller => place_of(tab, seller)) }
+
+// Where each rival would be: at its outline, or if it has none, where it stands.
+fn replies(tab: BrowserTab) -> List<Int> {
+  sellers(tab)[1..].map(seller => {
+    outline = ".reply.seller-{seller} .outline"
+    if tab.count(css(outline)) == 0 { return place_of(tab, seller) }
+    (position(tab, outline).0 / 48.0).round().to_int_clamped(0, 99)
+  })
+}
 
 fn bubbles(tab: BrowserTab) -> List<Text> { tab.texts(css(".bubble")) }
 
@@ -31,11 +40,14 @@ test "the arrows move the mark over free places, and each try shows the replies"
   wait(3s)
   expect says_practice(tab) and tab.is_visible("10 am") and tab.is_focused("Park")
   expect marked_place(tab) == 1 and tab.count(css(".tile")) == 0
+  [mark, cart] = tab.bounding_boxes(css(".target rect, .cart.seller-you")) else panic("no mark")
+  expect mark.y + mark.height > cart.y + cart.height + 20.0
 
   for step, side in ["left"][..] + ["right"; 7] {
     if is_by_key { tab.press(side) } else { tab.tap("Move the mark {side}") }
     expect marked_place(tab) == [1, 2, 3, 4, 5, 6, 7, 9][step]
     if step == 6 {
+      expect cart_places(tab) == [1, 8, 18] and replies(tab) == [6, 16]
       expect commentary(tab)
         == "At place 7 you'd sell 10. Nonna Pia would move to 6. Captain Cone would move to 16."
     }
@@ -44,6 +56,7 @@ test "the arrows move the mark over free places, and each try shows the replies"
   expect commentary(tab)
     == "At place 9 you'd sell 13. Nonna Pia would stay at 8. Captain Cone would move to 16."
   expect bubbles(tab) == ["13", "17", "26"] and towels(tab) == [13, 17, 26]
+  expect replies(tab) == [8, 16] and tab.count(css(".reply")) == 1
   expect scores(tab) == ["0", "0", "0"] and tab.count(css(".tile")) == 0
 
   if is_by_key { tab.press("left") } else { tab.tap("Move the mark left") }
@@ -56,6 +69,7 @@ test "a press on the beach moves the mark to the nearest free place, and doesn't
   press_beach(tab, 48 * 18)
   wait(3s)
   expect marked_place(tab) == 17 and tab.is_visible("Park") and bubbles(tab) == ["7", "32", "17"]
+  expect replies(tab) == [11, 18]
   expect commentary(tab)
     == "At place 17 you'd sell 7. Nonna Pia would move to 11. Captain Cone would stay at 18."
 
@@ -84,10 +98,16 @@ test "parking gives what the try showed, in practice and in a real game" {
     == "At place 12 you'd sell 5. Nonna Pia would move to 9. Captain Cone would move to 11. "
       + "Zippy would move to 19."
   expect bubbles(tab) == ["5", "24", "9", "18"]
+  expect cart_places(tab) == [1, 6, 13, 20] and replies(tab) == [9, 11, 19]
+
+  // Nonna's arrow starts under her cart, and its tip is just past the middle of place 9.
+  expect tab.attribute(css(".reply.seller-nonna .shaft"), "d") == "M 288 191 V 198 H 421"
+  expect tab.attribute(css(".reply.seller-nonna .arrowhead"), "d") == "M 437 198 l -16 -7 v 14 z"
   tab.tap("Park")
 
   real = start_game(riviera)
   roll_to(real, 12)
+  expect real.count(css(".reply")) == 0
   real.press("space")
   for either in [tab, real] {
     await_button(either, "Next hour")
