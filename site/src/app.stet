@@ -65,6 +65,7 @@ fn press_key(event: KeyEvent) {
     some(:press) => game.press()
     some(:left) => game.step_mark(:left)
     some(:right) => game.step_mark(:right)
+    some(:take_back) => game.take_back()
     some(:sound) => settings.toggle_sound()
     some(:help) => @shows_help = true
     none => return

@@ -13,6 +13,13 @@ pub view Dock() {
       <div class="practice-buttons">
         <Step side={:left}/>
         <Step side={:right}/>
+        <button
+          class="take-back"
+          aria-disabled={not game.can_take_back}
+          on.click={if not game.is_stray(event) { game.take_back() }}
+        >
+          "Take back"
+        </button>
       </div>
     }
 

@@ -46,6 +46,7 @@ pub live people = @today.crowds[@hour]
 pub live customers = crowd.customers(@people)
 pub live is_last_hour = @hour == hour_count - 1
 pub live is_playing = @phase is not :choosing | :closed
+pub live can_take_back = @is_practice and @is_playing and not @today.hours.is_empty()
 
 // These soon pass, and they keep a double press from doing two things.
 pub live is_busy = @phase is :braking | :selling | :shifting or settle_in.running
@@ -117,6 +118,15 @@ pub fn start_practice() {
   (@is_practice, @mark) = (true, @today.carts.places[player])
   show(@today, :trying, 0)
   settle_in()
+}
+
+pub fn take_back() {
+  if @can_take_back { reopen(@today.hours.size - 1) }
+}
+
+fn reopen(played: Int) {
+  @mark = @today.parkings()[played]
+  show(@today.reopened(played), :trying, played)
 }
 
 pub fn step_mark(side: Side) {

@@ -40,6 +40,7 @@ test "the arrows move the mark over free places, and each try shows the replies"
   wait(3s)
   expect says_practice(tab) and tab.is_visible("10 am") and tab.is_focused("Park")
   expect marked_place(tab) == 1 and tab.count(css(".tile")) == 0
+  expect tab.is_disabled("Take back")
   [mark, cart] = tab.bounding_boxes(css(".target rect, .cart.seller-you")) else panic("no mark")
   expect mark.y + mark.height > cart.y + cart.height + 20.0
 
@@ -128,6 +129,80 @@ test "once the cart has parked, the mark is gone until the next hour, and starts
   expect marked_place(tab) == 12 and tab.is_visible("11 am") and says_practice(tab)
 }
 
+// Every word and figure, the sea, the mark, and where the carts and some of the people are.
+fn sight(tab: BrowserTab) -> (Text, Text?, Int, List<Int>, List<Int>, List<(F64, F64)>) {
+  (
+    tab.screen(),
+    tab.attribute(css(".sea"), "d"),
+    marked_place(tab),
+    cart_places(tab) + replies(tab),
+    towels(tab),
+    [1, 19, 56].map(person => position(tab, ".person:nth-child({person})")),
+  )
+}
+
+test "parkings are taken back an hour at a time, as far as 10 am" {
+  set_time_limit(240s)
+  tab = start_practice()
+  press_beach(tab, 48 * 12)
+  first_try = sight(tab)
+  practice_hours(tab, [12])
+  practice_hour(tab, 10)
+  expect scores(tab) == ["12", "52", "64"]
+  expect tab.attribute(css(".tile.yours"), "transform") == "translate({10 * 48} 196)"
+  expect tab.attribute(css(".tile.best"), "transform") == "translate({8 * 48} 196)"
+
+  tab.tap("Take back")
+  expect tab.is_visible("11 am") and cart_places(tab) == [12, 11, 16] and marked_place(tab) == 10
+  expect scores(tab) == ["5", "27", "24"] and tab.count(css(".tile")) == 0
+
+  // Space is still Park, though the focus is on another button.
+  practice_hour(tab, 8)
+  expect cart_places(tab) == [8, 14, 15] and scores(tab) == ["34", "48", "46"]
+  tab.press_in("Take back", "space")
+  await_button(tab, "Park")
+  expect tab.is_visible("noon")
+
+  tab.double_click("Take back")
+  expect tab.is_visible("10 am") and tab.count(css(".person")) == 56 and sight(tab) == first_try
+  expect cart_places(tab) == [1, 8, 18] and marked_place(tab) == 12
+  expect scores(tab) == ["0", "0", "0"] and tab.is_disabled("Take back")
+  tab.press("backspace")
+  expect sight(tab) == first_try
+
+  tab.press("space")
+  wait(1s)
+  expect commentary(tab) == "Nonna Pia counts the customers at each place in reach…"
+  tab.press("backspace")
+  wait(10s)
+  expect sight(tab) == first_try
+}
+
+test "whenever a parking is taken back, the day is as it was before it, and stays so" {
+  set_time_limit(240s)
+  tab = start_practice(riviera)
+  practice_hours(tab, [12])
+  press_beach(tab, 48 * 3)
+  before = sight(tab)
+  for button in ["Parking…", "Skip ahead", "Selling…", "Next hour", "Get ready…", "Park"] {
+    tab.press("space")
+    if button is "Get ready…" | "Park" {
+      await_button(tab, "Next hour")
+      tab.press("space")
+    }
+
+    await_button(tab, button)
+
+    // A key that's held down takes back one parking, and not the one before it.
+    tab.key_down("backspace")
+    tab.key_repeat("backspace")
+    tab.key_up("backspace")
+    expect sight(tab) == before
+    wait(2s)
+    expect sight(tab) == before
+  }
+}
+
 test "a double press on Practice neither parks nor moves the mark" {
   set_time_limit(120s)
   tab = open_tab(spit)
@@ -153,6 +228,7 @@ test "a practice earns nothing, and leaves the kept game as it was" {
   tab.set_frame_rate(4)
   tab.click("Practice")
   practice_hours(tab, real_day)
+  tab.press("backspace")
   expect scores(tab) == ["342", "136", "154"] and says_practice(tab)
   expect tab.count(css(".goals small")) == 3 and tab.count(css(".star")) == 0
   expect tab.is_visible("Replay this day") and not tab.is_visible("Challenge a friend")
