@@ -16,6 +16,7 @@ header {
 
 hgroup { outline: none; }
 hgroup p { margin: 0; color: var(--muted-foreground); }
+hgroup .comparison { color: var(--primary-text); font-size: 1.1rem; font-weight: 700; }
 h2 { margin: 0; font-size: clamp(1.4rem, 5vw, 2.1rem); font-weight: 800; }
 
 .goals { display: flex; flex-wrap: wrap; gap: 0.3rem 1.75rem; width: 100%; margin: 0; padding: 0; list-style: none; }
@@ -27,7 +28,12 @@ h2 { margin: 0; font-size: clamp(1.4rem, 5vw, 2.1rem); font-weight: 800; }
 details { padding-inline: 0.75rem; border: 1px solid var(--border); border-radius: var(--radius); background: var(--card); }
 .moral { flex: 1 1 22rem; margin: 0; font-size: 1.05rem; }
 footer { align-items: end; }
-footer button { min-height: 2.75rem; }
+footer button, footer select { min-height: 2.75rem; }
+
+/* The button and its hour read as one control. */
+.practice-from { display: flex; gap: 2px; }
+.practice-from button { border-start-end-radius: 0; border-end-end-radius: 0; }
+.practice-from select { width: auto; border-start-start-radius: 0; border-end-start-radius: 0; }
 
 /* The line is kept while it's empty, so that the buttons don't move under a finger. */
 .notice {
@@ -42,5 +48,5 @@ footer button { min-height: 2.75rem; }
 
 @media (width < 640px) {
   header { padding-inline: 0.75rem; }
-  .next-steps, footer button { flex-grow: 1; }
+  .next-steps, .practice-from, footer button { flex-grow: 1; }
 }

@@ -8,6 +8,7 @@ import ./ledger
 import ./links
 import ./scores
 import ./summary { Walks }
+import ./weather { clock, hour_count }
 
 pub view Closing() {
   <article class="closing">
@@ -16,6 +17,9 @@ pub view Closing() {
       <hgroup tabindex="-1" autofocus>
         <p>"Closing time at {game.today.beach.title}, day {game.today.number}"</p>
         <h2>{headline()}</h2>
+        if game.real_cones is some(real) {
+          <p class="comparison">{comparison(game.totals[player] - real)}</p>
+        }
       </hgroup>
       <scores.Scores/>
       <Goals/>
@@ -41,6 +45,7 @@ pub view Closing() {
 view NextSteps() {
   var is_ready = false
   var notice = ""
+  var from_hour = summary.weakest_hour(game.summaries)
 
   task get_ready {
     await sleep(700ms)
@@ -74,6 +79,14 @@ view NextSteps() {
   <div class="next-steps">
     <p id="notice" class="notice" role="status">{@notice}</p>
     <div class="row">
+      <div class="practice-from">
+        <button disabled={not @is_ready} on.click={game.practice_from(@from_hour)}>
+          "Practice from"
+        </button>
+        <select aria-label="Hour to practice from" disabled={not @is_ready} value={edit @from_hour}>
+          for hour in 0..hour_count { <option value={hour}>{clock(hour)}</option> }
+        </select>
+      </div>
       if not game.is_practice {
         <button disabled={not @is_ready} on.click={copy_challenge()}>"Challenge a friend"</button>
       }
@@ -101,6 +114,13 @@ fn headline() -> Text {
     :drew => "It's a dead heat with {rival}."
     :lost(margin) => "{rival} beats you by {margin.with_noun("cone", "cones")}."
   }
+}
+
+fn comparison(gain: Int) -> Text {
+  if gain == 0 { return "You sold the same as on the real day." }
+
+  direction = if gain > 0 { "more" } else { "fewer" }
+  "You sold {gain.abs().with_noun("cone", "cones")} {direction} than on the real day."
 }
 
 view Goals() {

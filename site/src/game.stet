@@ -37,6 +37,9 @@ pub var rolling_cart = Roll.from(0)
 pub var is_practice = false
 var mark: Place = 0
 
+// What was sold on the real day that this practice came from, if it came from one.
+pub var real_cones: Int? = none
+
 // This is the hour that's shown, and `time` catches up with it while the tide and the shadows move.
 pub var hour = 0
 pub var time = 0.0
@@ -88,7 +91,7 @@ pub live goals = stars.goals(@summaries, @totals)
 
 // Puts aside whatever was going on, and shows this day's morning.
 pub fn visit(beach: Beach, number: DayNumber) {
-  @is_practice = false
+  (@is_practice, @real_cones) = (false, none)
   show(Day(beach, number), :choosing, 0)
 }
 
@@ -117,6 +120,13 @@ pub fn start() {
 pub fn start_practice() {
   (@is_practice, @mark) = (true, @today.carts.places[player])
   show(@today, :trying, 0)
+  settle_in()
+}
+
+pub fn practice_from(played: Int) {
+  if @phase != :closed { return }
+  if not @is_practice { (@is_practice, @real_cones) = (true, @totals[player]) }
+  reopen(played)
   settle_in()
 }
 

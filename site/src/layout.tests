@@ -58,8 +58,8 @@ fn notice_box(tab: BrowserTab) -> BoundingBox {
 
 fn is_notice_clear_of_buttons(tab: BrowserTab) -> Bool {
   notice = notice_box(tab)
-  buttons = tab.bounding_boxes(css(".closing > footer button"))
-  buttons.size == 3 and not buttons.any(button => button.overlaps(notice))
+  buttons = tab.bounding_boxes(css(".closing > footer :is(button, select)"))
+  buttons.size == 5 and not buttons.any(button => button.overlaps(notice))
 }
 
 test "on a phone, the notice that a link was copied covers none of the closing buttons" {

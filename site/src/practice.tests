@@ -1,7 +1,7 @@
 import test_tabs { BrowserTab, css, open_tab, role, wait }
 import ./playing {
-  await_button, commentary, marked_place, place_of, position, practice_hour, practice_hours,
-  press_beach, roll_to, scores, start_game, start_practice,
+  await_button, commentary, marked_place, place_of, play_day, position, practice_hour,
+  practice_hours, press_beach, roll_to, scores, start_game, start_practice,
 }
 
 with test_tabs
@@ -32,6 +32,18 @@ fn towels(tab: BrowserTab) -> List<Int> {
 }
 
 fn says_practice(tab: BrowserTab) -> Bool { tab.texts(css("h1")) == ["Practice"] }
+
+fn comparison(tab: BrowserTab) -> List<Text> { tab.texts(css(".comparison")) }
+
+fn chosen_hour(tab: BrowserTab) -> List<Text> {
+  tab.texts(css("option[value='{tab.value("Hour to practice from")}']"))
+}
+
+fn practice_from(tab: BrowserTab, hour: Str) {
+  tab.type("Hour to practice from", hour)
+  tab.click("Practice from")
+  wait(500ms)
+}
 
 test "the arrows move the mark over free places, and each try shows the replies" {
   set_time_limit(120s)
@@ -232,7 +244,10 @@ test "a practice earns nothing, and leaves the kept game as it was" {
   expect scores(tab) == ["342", "136", "154"] and says_practice(tab)
   expect tab.count(css(".goals small")) == 3 and tab.count(css(".star")) == 0
   expect tab.is_visible("Replay this day") and not tab.is_visible("Challenge a friend")
+  expect comparison(tab) == []
 
+  practice_from(tab, "noon")
+  tab.press("space")
   tab.reload()
   expect tab.stored(:local, "game") == kept and tab.stored(:local, "records") is none
   expect tab.attribute("Pine Spit", "aria-pressed") == "true" and tab.is_visible("Day 3")
@@ -255,4 +270,123 @@ test "leaving a practice asks nothing, and a reload opens the menu at its beach 
   tab.click("Start the day")
   await_button(tab, "Brake!")
   expect scores(tab) == ["0", "0"]
+}
+
+// Presses each of practice's keys, none of which may change what the page says.
+fn expect_dead_keys(tab: BrowserTab) {
+  for key in ["left", "right", "backspace"] {
+    before = (commentary(tab), marked_places(tab), cart_places(tab), scores(tab))
+    tab.press(key)
+    expect (commentary(tab), marked_places(tab), cart_places(tab), scores(tab)) == before
+  }
+
+  expect not tab.has_text(css("body"), "Practice") and not tab.is_visible("Take back")
+  expect tab.count(css(".reply")) == 0
+}
+
+fn marked_places(tab: BrowserTab) -> List<Int> {
+  if tab.count(css(".target")) == 0 { [] } else { [marked_place(tab)] }
+}
+
+test "a real day is practiced from its weakest hour, and each practice is compared with it" {
+  set_time_limit(480s)
+  tab = start_game(spit)
+  play_day(tab, real_day)
+  expect scores(tab) == ["342", "136", "154"] and tab.count(css(".earned")) == 2
+  expect chosen_hour(tab) == ["4 pm"] and comparison(tab) == [] and not says_practice(tab)
+  expect tab.texts(css("option"))
+    == ["10 am", "11 am", "noon", "1 pm", "2 pm", "3 pm", "4 pm", "5 pm"]
+  record = tab.stored(:local, "records")
+
+  tab.double_click("Practice from")
+  wait(500ms)
+  expect says_practice(tab) and tab.is_visible("4 pm")
+  expect cart_places(tab) == [14, 22, 21] and marked_place(tab) == 9
+  expect scores(tab) == ["258", "109", "129"]
+  practice_hours(tab, [19, 16])
+  expect scores(tab) == ["369", "121", "142"]
+  expect comparison(tab) == ["You sold 27 cones more than on the real day."]
+  expect tab.texts(css(".goals small")) == ["(369 to 142)", "(94%)", "(4 of 8)"]
+  expect tab.count(css(".star")) == 0 and not tab.is_visible("Challenge a friend")
+  expect tab.count(css(".panels svg[aria-label]")) == 3 and chosen_hour(tab) == ["noon"]
+
+  practice_from(tab, "5 pm")
+  expect marked_place(tab) == 16 and tab.is_focused("Park")
+  practice_hours(tab, [19])
+  expect scores(tab)[0] == "370"
+  expect comparison(tab) == ["You sold 28 cones more than on the real day."]
+
+  tab.click("Replay this day")
+  await_button(tab, "Brake!")
+  roll_to(tab, 12)
+  expect_dead_keys(tab)
+  tab.press("space")
+  expect_dead_keys(tab)
+  await_button(tab, "Next hour")
+  expect_dead_keys(tab)
+
+  tab.reload()
+  expect tab.stored(:local, "records") == record and tab.count(css(".earned")) == 2
+  expect tab.texts(css(".record")) == ["", "Best: 342 cones", ""]
+  expect tab.texts(css(".carry-on small")) == ["Pine Spit, day 3, 10 am"]
+}
+
+// Carries on a game of these parkings, and closes up.
+fn closed_real_day(parkings: [Int]) -> BrowserTab {
+  tab = open_tab(spit)
+  places = parkings.map(place => "{place - 1}").join(",")
+  tab.store(:local, "game", `{"stamp":"a","beach":"spit","number":3,"parkings":[` + places + "]}")
+  tab.set_frame_rate(4)
+  tab.click("Carry on")
+  wait(500ms)
+  tab.click("Close up")
+  wait(1s)
+  tab
+}
+
+test "a practice can sell fewer than the real day, or the same, and take back its hours" {
+  set_time_limit(240s)
+
+  // This day's last hour sells one more at 19 than at 16.
+  tab = closed_real_day([22, 9, 11, 13, 15, 14, 19, 19])
+  practice_from(tab, "5 pm")
+  practice_hours(tab, [16])
+  expect comparison(tab) == ["You sold 1 cone fewer than on the real day."]
+  practice_from(tab, "5 pm")
+  practice_hours(tab, [19])
+  expect comparison(tab) == ["You sold the same as on the real day."]
+
+  practice_from(tab, "5 pm")
+  for place in [19, 14, 15, 13, 11, 9, 22] {
+    tab.press("backspace")
+    expect marked_place(tab) == place
+  }
+
+  expect tab.is_visible("10 am") and tab.is_disabled("Take back") and scores(tab) == ["0", "0", "0"]
+
+  // A practice from the menu has no real day behind it.
+  tab.click("Choose a beach")
+  tab.click("Practice")
+  practice_hours(tab, real_day)
+  expect scores(tab)[0] == "342" and comparison(tab) == []
+  tab.click("Play a new day")
+  await_button(tab, "Brake!")
+  expect not says_practice(tab) and tab.address() != spit
+}
+
+test "a perfect day suggests 10 am, and practicing it leaves another tab's game alone" {
+  set_time_limit(240s)
+  tab = closed_real_day([1, 8, 13, 13, 15, 15, 19, 19])
+  expect tab.count(css(".earned")) == 3 and chosen_hour(tab) == ["10 am"]
+  practice_from(tab, "5 pm")
+
+  other = start_game(riviera)
+  other.press("space")
+  kept = other.stored(:local, "game")
+  other.close()
+  practice_hours(tab, [19])
+  practice_from(tab, "noon")
+  tab.click("Choose a beach")
+  expect kept is not none and tab.stored(:local, "game") == kept
+  expect tab.texts(css(".carry-on small")) == ["The Riviera, day 3, 10 am"]
 }

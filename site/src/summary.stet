@@ -121,6 +121,26 @@ pub fn perfect_hours(hours: [HourSummary]) -> Int {
   hours.count(hour => hour.sales[player] == hour.best.cones)
 }
 
+// The hour that fell the most cones short of its best place, and of equals the earliest.
+pub fn weakest_hour(hours: [HourSummary]) -> Int {
+  require not hours.is_empty()
+  claim 0 <= result < hours.size
+  claim every other in 0..hours.size {
+    here = hours[result].best.cones - hours[result].sales[player]
+    there = hours[other].best.cones - hours[other].sales[player]
+    here > there or (here == there and result <= other)
+  }
+
+  var weakest = 0
+  for index, hour in hours {
+    if shortfall(hour) > shortfall(hours[weakest]) { weakest = index }
+  }
+
+  weakest
+}
+
+fn shortfall(hour: HourSummary) -> Int { hour.best.cones - hour.sales[player] }
+
 // The player's sales as a percentage of what each hour's best place would have sold, rounded down.
 pub fn percent_of_best(hours: [HourSummary]) -> Int {
   claim 0 <= result <= 100
