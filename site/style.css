@@ -30,7 +30,7 @@ main {
 
 main > header { display: flex; flex-wrap: wrap; gap: 0.25rem 1.5rem; align-items: center; }
 h1 { margin: 0 auto 0 0; color: var(--primary-text); font-size: clamp(0.9rem, 4.6vw, 1.6rem); font-weight: 800; }
-h1.practice { padding: 0.1em 0.7em; border-radius: 1em; background: var(--primary-text); color: var(--page); }
+h1.practice { padding: 0 0.7em; border-radius: 1em; background: var(--primary-text); color: var(--page); line-height: 1.25; }
 
 .pitch { margin: 0; font-size: 1rem; }
 .tools { display: flex; }
@@ -117,7 +117,30 @@ button.big {
   button.big { min-width: 0; min-height: 3.25rem; font-size: 1.1rem; }
 }
 
-/* The narrowest of those have room for the clock or its pips, and not both. */
+/* Practice's three buttons go above the big one in a wide window, and beside it in a narrow one. */
+@media (width >= 900px) {
+  .dock:has(.practice-buttons) { grid-template-rows: auto 1fr; row-gap: 0.375rem; }
+  .dock:has(.practice-buttons) > :is(.scores, .commentary) { grid-row: span 2; }
+  .practice-buttons + button.big { align-self: start; min-height: 3.25rem; }
+}
+
+@media (width < 900px) {
+  .dock:has(.practice-buttons) { grid-template-columns: minmax(10rem, 1fr) minmax(0, 1fr); column-gap: 0.375rem; }
+  .dock:has(.practice-buttons) > :is(.scores, .commentary) { grid-column: span 2; }
+  .practice-buttons { align-self: stretch; }
+  .practice-buttons + button.big { min-width: 0; padding-inline: 0; font-size: clamp(1rem, 5vw, 1.3rem); }
+}
+
+/* There's no room for them beside the beach, so in a short window they go under it. */
+@media (height < 640px) and (width >= 520px) and (orientation: landscape) {
+  main:has(.practice-buttons) { grid-template: auto auto 1fr auto / minmax(0, calc((100dvh - 7rem) * 2.07)) minmax(11rem, 1fr); }
+  main:has(.practice-buttons) .stage { grid-row: span 2; }
+  .dock:has(.practice-buttons) { display: contents; }
+  .dock:has(.practice-buttons) > :is(.scores, .commentary) { grid-area: auto; }
+  .practice-buttons { align-self: stretch; }
+}
+
+/* The narrowest short windows have room for the clock or its pips, and not both. */
 @media (orientation: landscape) and (width < 640px) {
   .pips { display: none; }
 }

@@ -10,6 +10,18 @@
 
 .practice-buttons { display: flex; gap: 0.375rem; }
 
+.practice-buttons button {
+  flex: 1 1 auto;
+  min-width: 2.75rem;
+  height: auto;
+  min-height: 2.5rem;
+  padding: 0 0.4rem;
+  font-weight: 700;
+  line-height: 1.1;
+  white-space: normal;
+  touch-action: manipulation;
+}
+
 @media (width < 900px) {
   .dock { grid-template-columns: minmax(0, 1fr); }
 

@@ -1,7 +1,10 @@
 // A brake is timed by eye, so the player has to see the whole beach and the button at once.
 import random
 import test_tabs { BoundingBox, BrowserTab, css, open_tab, wait }
-import ./playing { commentary, is_inside, play_day, play_hour, start_game }
+import ./playing {
+  commentary, is_inside, play_day, play_hour, practice_hour, press_beach, start_game,
+  start_practice,
+}
 
 with test_tabs
 
@@ -138,6 +141,33 @@ fn is_easy_to_read(tab: BrowserTab, width: Int, height: Int) -> Bool {
     and (places + figures).all(box => is_inside(box, width, height))
     and figures.all(figure => figure.height >= 16.0)
     and are_apart(figures)
+}
+
+// It's playable, and its own buttons show too, large enough for a finger, with nothing covered.
+fn fits_practice(tab: BrowserTab, width: Int, height: Int) -> Bool {
+  if not is_playable(tab, width, height) { return false }
+  buttons = tab.bounding_boxes(css(".dock button"))
+  rest = tab.bounding_boxes(css("h1, .conditions, .tools, .stage svg, .scores, .commentary"))
+
+  buttons.size == 4
+    and buttons.all(box => is_inside(box, width, height) and min(box.width, box.height) >= 40.0)
+    and are_apart(buttons + rest)
+    and not tab.overflows_horizontally(css("html, .dock button"))
+}
+
+test "practice fits every window that play does" {
+  set_time_limit(480s)
+  tab = start_practice("/?beach=riviera&day=3")
+  if each(false, true) {
+    practice_hour(tab, 8)
+    expect commentary(tab).starts_with("You sold 16 cones. Perfect!")
+  } else {
+    press_beach(tab, 48 * 12)
+    expect commentary(tab).ends_with("Zippy would move to 19.")
+  }
+
+  sizes = [(390, 844)] + windows()
+  expect sizes.filter(((width, height)) => not fits_practice(tab, width, height)) == []
 }
 
 test "any upright phone is filled, and its figures are large and clear of each other" {
