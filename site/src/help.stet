@@ -37,9 +37,23 @@ pub view Help(on.close) {
         </li>
       }
     </ul>
+    <p>
+      "After each hour, tiles show what you would have sold at every place. "
+      "The best is filled in pink, and yours has a dark ring."
+    </p>
     <p class="muted">
       "Carts tend to end up side by side, though everyone would walk less if they spread out. "
       "Economists call that Hotelling's law."
+    </p>
+    <h3>"Practice"</h3>
+    <p>
+      "Press “Practice” on the menu, or “Practice from” at closing to reopen an hour of that day. "
+      "Your cart doesn't roll. Move the mark with the arrows, or by pressing the beach. "
+      "Outlines show where your rivals would move, and the bubbles and towels show the sales after that."
+    </p>
+    <p>
+      "“Park” plays the hour, and “Take back” undoes your latest parking, as far back as 10 am. "
+      "A practice earns no stars and isn't kept, and it never changes your records or an unfinished game."
     </p>
     <shortcuts.Sheet commands={keys.all}/>
     <footer><button class="primary" on.click={on.close()}>"Got it"</button></footer>

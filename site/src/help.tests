@@ -1,5 +1,5 @@
 import test_tabs { css, role }
-import ./playing { commentary, start_game }
+import ./playing { commentary, marked_place, practice_hours, start_game, start_practice }
 
 with test_tabs
 
@@ -19,4 +19,18 @@ test "Space doesn't brake while the help is open, and does once it has closed" {
 
   tab.press_in("How to play", "space")
   expect tab.count(role(:dialog)) == 0 and commentary(tab).starts_with("You park")
+}
+
+test "the help explains practice, whose keys do nothing while it's open" {
+  set_time_limit(120s)
+  tab = start_practice()
+  practice_hours(tab, [12])
+  tab.press("?")
+  expect tab.has_text(role(:dialog), "“Take back” undoes your latest parking")
+  expect tab.has_text(role(:dialog), "In practice, try the next place on the left")
+  for key in ["right", "backspace", "escape"] { tab.press(key) }
+  expect tab.count(role(:dialog)) == 0 and tab.is_visible("11 am") and marked_place(tab) == 12
+
+  tab.press("right")
+  expect marked_place(tab) == 13
 }
