@@ -65,6 +65,7 @@ test "the beach and the big button fit the window together, on a phone or a lapt
       tab.resize(width, height)
       expect is_in_window(tab, css(".stage"), width, height)
       expect is_in_window(tab, button, width, height)
+      if button == "Start the day" { expect is_in_window(tab, "Practice", width, height) }
       expect not tab.overflows_horizontally(css("html"))
     }
 

@@ -81,8 +81,9 @@
   .alert, .carry-on { padding: 0.2rem 0.5rem; line-height: 1.25; }
   .alert, .carry-on small { font-size: 0.8rem; }
   .beach { padding: 0.2rem 0.5rem; }
-  .starts { flex-flow: row wrap; }
-  .starts button { flex-grow: 1; padding-inline: 0.5rem; }
+  .starts { flex-direction: row; gap: 0.35rem; min-width: 0; }
+  .starts .big { padding-inline: 0.4rem; font-size: 1rem; line-height: 1.1; white-space: normal; }
+  .practice { padding-inline: 0.5rem; font-size: 0.85rem; }
   .options button { padding-inline: 0.4rem; font-size: 0.8rem; }
   .day { display: flex; gap: 0.5rem; align-items: center; }
 }
