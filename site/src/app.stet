@@ -4,6 +4,7 @@ import widgets/shortcuts
 import widgets/tooltips
 import ./bells
 import ./closing
+import ./day
 import ./dock
 import ./game
 import ./help
@@ -21,6 +22,14 @@ claim never uses records.add except [game.close]
 // Nothing but a brake replaces the kept game, and nothing but closing up or leaving forgets it.
 claim never uses kept.keep except [game.brake]
 claim never uses kept.forget except [game.close, leave]
+
+// Practice never changes a record or the kept game.
+claim before records.add(_, _) { game.is_real() returned true }
+claim before kept.keep(_) { game.is_real() returned true }
+claim before kept.forget() { game.is_real() returned true }
+
+// Nothing goes back to an earlier hour but these two, and each of them leaves a practice.
+claim never uses day.Day.reopened except [game.take_back, game.practice_from]
 
 var listener = shortcuts.Listener()
 var shows_help = false
@@ -104,7 +113,7 @@ view Tool(label: Str, children: view(), ...button) {
 }
 
 fn leave() {
-  if game.is_playing and not game.is_practice and not game.today.hours.is_empty() {
+  if game.is_playing and game.is_real() and not game.today.hours.is_empty() {
     is_sure = await dialog.confirm(
       "Leave before closing?",
       detail: "Today's sales will be lost.",

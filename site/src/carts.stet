@@ -60,7 +60,8 @@ pub view Target(place: Int, is_long: Bool) {
   </g>
 }
 
-// Where a rival would move: the outline of its cart, and an arrow to there along a track of its own.
+// Where a rival would move: the outline of its cart, and an arrow to there along a track of its
+// own.
 pub view Reply(seller: Seller, from: Place, to: Place) {
   live y = stage.parked_y + (12 * Int(seller) - 2) * stage.zoom
   live head = (if to > from { 11 } else { -11 }) * stage.zoom

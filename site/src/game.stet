@@ -62,7 +62,9 @@ live if_braked = @today.carts.after_braking(@rolling_cart.aim(), @rolling_cart.h
 pub live target = if @phase == :trying { @mark } else { @if_braked.places[player] }
 
 // The whole hour as parking at the mark would play it.
-pub fn tried() -> Hour { @today.preview(@mark) else panic("the mark isn't on a free place") }
+pub fn tried() -> Hour {
+  @today.preview(@mark) else panic("the mark isn't on a free place")
+}
 
 pub live carts: Carts = match @phase {
   :choosing | :rolling => @if_braked
@@ -88,6 +90,13 @@ pub live totals = day.totals(
 // These are only worked out at closing, since they replay every hour from every place.
 pub live summaries = if @phase == :closed { @today.hours.map(summary.summarize) } else { [] }
 pub live goals = stars.goals(@summaries, @totals)
+
+// A real game never shows a try, and a practice's cart never rolls.
+tested claim if @phase == :trying { @is_practice }
+tested claim if @is_rolling { not @is_practice }
+
+// Only a real game may change a record or the kept game.
+pub fn is_real() -> Bool { not @is_practice }
 
 // Puts aside whatever was going on, and shows this day's morning.
 pub fn visit(beach: Beach, number: DayNumber) {
@@ -167,7 +176,7 @@ pub fn press() {
 }
 
 pub fn brake() {
-  if @phase == :rolling and @today.park(@target) {
+  if @phase == :rolling and is_real() and @today.park(@target) {
     kept.keep(@today)
     show_replies()
   }
@@ -175,7 +184,7 @@ pub fn brake() {
 
 fn close() {
   @phase = :closed
-  if @is_practice { return }
+  if not is_real() { return }
 
   kept.forget()
   records.add(@today.beach, stars.earned(@summaries, @totals))

@@ -55,7 +55,7 @@ pub view Help(on.close) {
       "“Park” plays the hour, and “Take back” undoes your latest parking, as far back as 10 am. "
       "A practice earns no stars and isn't kept, and it never changes your records or an unfinished game."
     </p>
-    <shortcuts.Sheet commands={keys.all}/>
+    <shortcuts.Sheet commands={keys.all()}/>
     <footer><button class="primary" on.click={on.close()}>"Got it"</button></footer>
   </dialog.Dialog>
 }

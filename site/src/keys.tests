@@ -15,7 +15,7 @@ test "however long a shortcut is held, its repeats do nothing" {
   tab.set_frame_rate(4)
   if moment == "reviewing" { play_hour(tab, 24) }
 
-  key = each(all.map(command => command.keys))
+  key = each(all().map(command => command.keys))
   tab.key_down(key)
 
   // By now the game is waiting for its next press.

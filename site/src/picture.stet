@@ -44,7 +44,9 @@ pub view Beach() {
     <PlayersCart/>
     for rival in 1..game.sellers.size {
       (from, to) = (game.standing.places[rival], game.carts.places[rival])
-      if from != to { <carts.Reply seller={game.sellers[rival]} from={from} to={to}/> }
+      if from != to {
+        <carts.Reply seller={game.sellers[rival]} from={from} to={to}/>
+      }
     }
     <people.Crowd
       people={game.people}
@@ -88,7 +90,9 @@ view Markings() {
       for rival in 1..game.sellers.size {
         <chalk.Reach seller={game.sellers[rival]} place={game.standing.places[rival]}/>
       }
-      if game.phase != :braking { <carts.Target place={game.target} is_long={game.phase == :trying}/> }
+      if game.phase != :braking {
+        <carts.Target place={game.target} is_long={game.phase == :trying}/>
+      }
     }
     :weighing(rival) | :moving(rival) => {
       <chalk.Tiles
