@@ -3,12 +3,12 @@
 // the crowd is tuned.
 import test_tabs { BrowserTab, becomes_true, css, wait }
 import ./model {
-  plain_choices, plain_hindsight, plain_least_walking, plain_options, plain_reply, plain_sales,
-  plain_walks, with_cart_at,
+  plain_choices, plain_hindsight, plain_least_walking, plain_options, plain_replies, plain_reply,
+  plain_sales, plain_walks, with_cart_at,
 }
 import ./playing {
-  await_button, commentary, number, place_at, place_of, places_marked, position, roll_to, scores,
-  start_game,
+  await_button, commentary, number, place_at, place_of, places_marked, position, practice_hours,
+  press_beach, roll_to, scores, start_game, start_practice,
 }
 
 with test_tabs
@@ -327,4 +327,46 @@ test "every turn at Pine Spit is shown as the model plays it" {
 test "every turn at the Riviera is shown as the model plays it" {
   set_time_limit(240s)
   watch_day("/?beach=riviera&day=5", [0, 5, 12, 19])
+}
+
+// The line, and then each bubble and the outline that's under it.
+fn expect_try(tab: BrowserTab, lanes: [Int], standing: [Int], replied: [Int]) {
+  sales = plain_sales(lanes, replied)
+  var line = "At place {replied[0] + 1} you'd sell {sales[0]}.", marks = List<Text>()
+  for cart, place in replied {
+    (seller, at) = ("seller-{sellers[cart]}", "[style*='translate: {48 * (place + 1)}px']")
+    marks.push(".bubble.{seller}{at}")
+    if cart == 0 { continue }
+    if place == standing[cart] {
+      line.add(" {titles[cart]} would stay at {place + 1}.")
+    } else {
+      line.add(" {titles[cart]} would move to {place + 1}.")
+      marks.push(".reply.{seller} .outline{at}")
+    }
+  }
+
+  expect commentary(tab) == line and tab.texts(css(".bubble")) == sales.map(cones => "{cones}")
+  expect tab.count(css(marks.join(", "))) == marks.size
+  expect tab.count(css(".bubble, .outline")) == marks.size
+}
+
+test "every try in a practice is shown as the model plays it, and so is parking there" {
+  set_time_limit(480s)
+  tab = start_practice("/?beach=riviera&day=5")
+  var standing: List<Int> = [0, 5, 12, 19]
+  for hour in 0..3 {
+    lanes = towel_lanes(tab)
+    options = plain_hindsight(lanes, standing, reaches)
+    press_beach(tab, 48)
+    for (place, _) in options {
+      replied = plain_replies(lanes, with_cart_at(standing, 0, place), reaches)
+      expect_try(tab, lanes, standing, replied)
+      tab.press("right")
+    }
+
+    chosen = choose_place(hour, standing, options)
+    practice_hours(tab, [chosen + 1])
+    standing = plain_replies(lanes, with_cart_at(standing, 0, chosen), reaches)
+    for cart, place in standing { expect place_of(tab, sellers[cart]) == place + 1 }
+  }
 }

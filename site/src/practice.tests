@@ -390,3 +390,10 @@ test "a perfect day suggests 10 am, and practicing it leaves another tab's game 
   expect kept is not none and tab.stored(:local, "game") == kept
   expect tab.texts(css(".carry-on small")) == ["The Riviera, day 3, 10 am"]
 }
+
+test "random use of a practice breaks nothing" {
+  set_time_limit(240s)
+  tab = start_practice(riviera)
+  practice_hours(tab, [12])
+  tab.run_random_steps(60)
+}
