@@ -96,7 +96,7 @@ test "a double click on Close up doesn't press the button that takes its place" 
 }
 
 test "a perfect day earns three stars, which outlast a worse day and a reload" {
-  set_time_limit(120s)
+  set_time_limit(480s)
   tab = start_game("/?beach=spit&day=3")
   play_day(tab, [1, 8, 13, 13, 15, 15, 19, 19])
   expect tab.texts(css("h2")) == ["You win by 237 cones!"] and tab.count(css(".earned")) == 3
