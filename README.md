@@ -24,11 +24,11 @@ pace. A part that's left out is filled in the same way, with no warning.
 
 The browser keeps your stars, your best sales, your pace, the sound setting and one unfinished game.
 
-During play, the beach and the controls all show without scrolling in any window that's at least 320
-by 520 pixels, or 560 by 280. On an upright phone the big button is at the bottom, and the beach
-takes the height that's left, with all 24 places in view. If there's room, its figures are twice the
-size, and the tiles take two rows, with the even places below. The notice that a link was copied
-never covers a button.
+During play or practice, the beach and the controls all show without scrolling in any window that's
+at least 320 by 520 pixels, or 560 by 280. On an upright phone the big button is at the bottom, and
+the beach takes the height that's left, with all 24 places in view. If there's room, its figures are
+twice the size, and the tiles take two rows, with the even places below. The notice that a link was
+copied never covers a button. On a laptop, the beach gives up only the height that the menu needs.
 
     stet run --watch    # serves it at http://127.0.0.1:8080
     stet prove          # proves the claims
@@ -54,7 +54,8 @@ like. The heading says "Practice" throughout.
 - **A try shows exactly what parking there gives,** in practice or in a real game. Each cart is drawn
   where it stands, and an arrow leads to an outline where a rival would move. The bubbles, the towels
   and the line under the beach give the sales after those replies.
-- **"Park", or Space,** plays the hour as usual, and only then do the tiles show.
+- **"Park", or Space,** plays the hour as usual, and only then do the tiles show. It waits 0.4 s after
+  a practice opens, or until the mark moves, so that a double press can't park.
 - **"Take back", or Backspace,** leaves the day exactly as it was before the latest parking. It works
   from that parking until the next one or closing up, and can be repeated back to 10 am, through
   hours that came from a real day too.
@@ -121,6 +122,12 @@ files, and no proof says what the page draws.
   same crowds, carts and sales, which are all that the stars go by. Whatever is replayed has exactly
   the parkings that were given, so a list that the rules would refuse gives no day. Saving that list
   and reading it back are only tested. (`day.stet`)
+- The hour that's worked out for a try is the very one that parking there adds to the day, and
+  there's none just when parking would be refused. Reopening the hour of a parking gives exactly the
+  day that there was before it, and reopening any hour keeps the earlier ones. (`day.stet`)
+- The next place for the mark is the nearest free one on that side, and there's none only if no
+  place on that side is free. Given each hour's sales and best place, the suggested hour is the one
+  that fell shortest, and of equals the earliest. (`boardwalk.stet`, `summary.stet`)
 - The lists behind the tiles have each open place once, with what it would sell. A rival's list has
   the place that it took, and none that's better. No free place would have sold you more in an hour
   than the one that's named as your best. (`rivals.stet`, `hour.stet`)
@@ -133,13 +140,17 @@ files, and no proof says what the page draws.
   (`stars.stet`)
 
 The compiler also checks that only closing a day calls `records.add`, that only a brake calls
-`kept.keep`, and that only closing or leaving calls `kept.forget`. (`app.stet`)
+`kept.keep`, and that only closing or leaving calls `kept.forget`. It's proved that each of those
+calls is made only after the page has asked whether the game is real, and been told that it is. Only
+"Take back" and "Practice from" reopen an hour. That the page knows a practice from a real game, and
+refuses "Take back" in a real one, is only tested. (`app.stet`)
 
 ## What's checked at run time
 
 A beach's carts start in different places, there's a reach for each rival, and an hour's summary
 never has you selling more than your best place would. The page also has to ask about a rival that
-exists. Breaking one of these would be a panic.
+exists, reopen an hour that's been played, and try a place that's free. Breaking one of these would
+be a panic.
 
 ## What's only tested
 
@@ -156,11 +167,15 @@ exists. Breaking one of these would be a panic.
   stars, several tabs at once, and storage that can't be read.
 - Keeping a game. `carrying_on.tests` interrupts a day in every hour, and compares it with one that
   isn't. It also has several tabs at once, a tab that slept, full storage and damaged saves.
+- Practice on the page. `practice.tests` has where the mark starts, which place a press means, taking
+  back at every moment of an hour, the comparison with a real day, and what's stored afterward.
+  `picture.tests` compares three hours' tries, at every free place, with the plain model. After each
+  event in any test, a try has to be in a practice and a rolling cart outside one. (`game.stet`)
 - That the address follows the day, and the warning about a damaged link (`links.tests`).
 - Double presses, held keys and leaving mid-turn.
-- That play fits the window, which `layout.tests` tries at 122 sizes, that it fills 20 upright
-  phones, and that the notice of a copied link covers no button in 16 windows. No test has the
-  browser refuse to copy.
+- That play and practice fit the window, which `layout.tests` tries at 122 sizes, that play fills 20
+  upright phones, that a menu with "Carry on" leaves no room unused on a laptop, and that the notice
+  of a copied link covers no button in 16 windows. No test has the browser refuse to copy.
 
 No test listens to the bells or looks at pixels. The tests know a seller's things by their class, and
 check that the style sheet gives each seller a different color.
@@ -179,5 +194,7 @@ Everything is in site/src.
 
 The page uses Stet's look, icons, dialog, tooltips, shortcuts and data table. It leaves out the tabs
 widget, since the chart's three panels are meant to be read side by side, and toasts, since a toast
-in any corner can be scrolled over the closing screen's buttons. The chart is drawn by hand, as this
-copy of Stet has no part for charts.
+in any corner can be scrolled over the closing screen's buttons. It leaves out extra/undo, since a day
+already holds its earlier hours, even those from a real game, and the menus widget's Select, since
+the browser's own does for eight plain hours. The chart is drawn by hand, as this copy of Stet has no
+part for charts.
