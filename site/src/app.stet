@@ -28,7 +28,7 @@ claim before records.add(_, _) { game.is_real() returned true }
 claim before kept.keep(_) { game.is_real() returned true }
 claim before kept.forget() { game.is_real() returned true }
 
-// Nothing goes back to an earlier hour but these two, and each of them leaves a practice.
+// Nothing goes back to an earlier hour but taking back and practicing from a closed day.
 claim never uses day.Day.reopened except [game.take_back, game.practice_from]
 
 var listener = shortcuts.Listener()
