@@ -5,6 +5,13 @@ parks it for the hour. Your rivals then move to whatever suits them, and everyon
 from the nearest cart. Shade and tide shift the crowd from 10 am to 6 pm, and the closing chart shows
 who sold what, where the carts stood and how far people had to walk.
 
+## An open question
+
+**Where should "Finish as before" park when a rival is in the real day's place?** A changed hour
+changes the replies, so this is common, and the ticket doesn't say. Two carts never share a place, so
+for now you get what pressing the beach there would give: the nearest free place, and of two the
+left. The closing doesn't point it out, though its chart shows where you stood.
+
 ## Playing
 
 Choose one of three beaches and a pace, and start the day. Press Space, the Brake button or the beach
@@ -59,6 +66,14 @@ like. The heading says "Practice" throughout.
 - **"Take back", or Backspace,** leaves the day exactly as it was before the latest parking. It works
   from that parking until the next one or closing up, and can be repeated back to 10 am, through
   hours that came from a real day too.
+- **"Finish as before", or F,** parks each hour that's left where you parked in that hour of the real
+  day, and goes straight to the closing. It's there in any practice that began from a real day's
+  closing, even by way of other practices, and nowhere else. "Before" is never an earlier practice.
+- **Finishing works at any moment until closing up.** Hours that are parked stay as they are, even one
+  whose replies are still showing, and the mark counts for nothing. The hours that it plays are
+  ordinary ones, so if you've changed nothing, you get exactly the real day.
+- **If a rival is in the real day's place,** finishing takes the nearest free one, and of two the
+  left. The next hour aims for the real day's place again.
 - **A practice closes** with the chart and the goals' figures, but no stars and no challenge. If it
   began from a real day's closing, even by way of other practices, it compares its sales with that
   day's. "Replay this day" and "Play a new day" start real games.
