@@ -1,7 +1,7 @@
 // A whole day on one beach. Its number decides the tide and the crowd, so it can be played again.
 import random
 import ./beaches { Beach, Seller }
-import ./boardwalk { Carts, Place, player }
+import ./boardwalk { Carts, Place, is_right_stop, player }
 import ./crowd { Sunbather }
 import ./hour { Hour, Standoff }
 import ./weather { Weather, hour_count, tide_hours }
@@ -128,6 +128,38 @@ spec fn after_parking(before: Day, place: Place) -> Day {
 
 // Where the player has parked, hour by hour.
 pub fn Day.parkings(self) -> List<Place> { @hours.map(hour => hour.carts().places[player]) }
+
+// This day with each hour that's left parked as it was on the real one. The rivals may have gone
+// elsewhere since, and if one is in that place, the player gets the nearest free one.
+pub fn Day.finished_as(self, real: Day) -> Day {
+  require real.is_over()
+  claim result.is_over() and result.beach == @beach and result.number == @number
+
+  // What has been parked stays as it is.
+  claim result.hours[..@hours.size] == @hours
+
+  // Each other hour is at the real day's place if that's free, and otherwise as near as can be.
+  claim every i in @hours.size..hour_count {
+    (carts, wanted) = (result.hours[i].start.carts, real.parkings()[i])
+    is_right_stop(carts, wanted, :left, result.parkings()[i])
+      and if carts.is_free_for(player, wanted) { result.parkings()[i] == wanted }
+  }
+
+  // It's the very day that parking at those places one by one would make.
+  claim replay(@beach, @number, result.parkings()) == result
+
+  // If nothing has been changed, it's exactly the real day.
+  claim if @beach == real.beach and @number == real.number {
+    if @parkings() == real.parkings()[..@hours.size] { result == real }
+  }
+
+  var day = self
+  for wanted in real.parkings()[@hours.size..] {
+    if not day.park(day.carts.stopping_place(wanted, :left)) { panic("a free place was refused") }
+  }
+
+  day
+}
 
 // The day that these parkings make, or none if one of them would have been refused.
 pub fn replay(beach: Beach, number: DayNumber, parkings: [Place]) -> Day? {

@@ -1,4 +1,5 @@
 import ./market { lane_count }
+import ./model { plain_hour_near, plain_sales }
 
 fn expect_dry_spots_of_their_own(day: Day) {
   for hour, people in day.crowds {
@@ -78,4 +79,50 @@ test "a try is what parking gives, and any hour reopens as it was" (
   }
 
   for hour, before in earlier { expect day.reopened(hour) == before }
+}
+
+// Brakes for each of these places in turn, so that any list makes a day.
+fn braked_day(beach: Beach, number: DayNumber, aims: [Place]) -> Day {
+  var day = Day(beach, number)
+  for aim in aims { _ = day.park(day.carts.stopping_place(aim, :right)) }
+  day
+}
+
+test "if nothing was changed, finishing from any hour gives the real day" (
+  beach: Beach,
+  number: DayNumber,
+  aims: [Place; 8],
+) {
+  set_time_limit(120s)
+  real = braked_day(beach, number, aims)
+  for hour in 0..8 { expect real.reopened(hour).finished_as(real) == real }
+  expect real.finished_as(real) == real
+}
+
+test "a changed day is finished as the plain model plays it" (
+  beach: Beach,
+  number: DayNumber,
+  aims: [Place; 8],
+  changed: List<Place>,
+) {
+  set_time_limit(120s)
+  (real, begun) = (braked_day(beach, number, aims), braked_day(beach, number, changed))
+  finished = begun.finished_as(real)
+  expect finished.hours.size == 8 and finished.hours[..begun.hours.size] == begun.hours
+
+  var places = begun.carts.places.map(place => Int(place))
+  for hour in begun.hours.size..8 {
+    lanes = real.crowds[hour].map(person => Int(person.spot.lane))
+    places = plain_hour_near(lanes, places, [3, 2, 5][..places.size - 1], real.parkings()[hour])
+    expect finished.hours[hour].carts().places.map(place => Int(place)) == places
+    expect finished.hours[hour].sales == plain_sales(lanes, places)
+  }
+}
+
+test "finishing parks beside a rival who has the real day's place, and then goes on as before" {
+  real = braked_day(:spit, 3, [21, 8, 10, 12, 14, 13, 8, 5])
+  finished = braked_day(:spit, 3, [9]).finished_as(real)
+  expect finished.hours[1].start.carts.places.has(8)
+    and finished.hours[3].start.carts.places.has(12)
+  expect finished.parkings() == [9, 7, 10, 11, 14, 13, 8, 5]
 }
