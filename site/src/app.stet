@@ -70,11 +70,13 @@ fn press_key(event: KeyEvent) {
     return
   }
 
-  match @listener.press(event, keys.available(game.is_playing, game.is_practice)) {
+  commands = keys.available(game.is_playing, game.is_practice, game.can_finish)
+  match @listener.press(event, commands) {
     some(:press) => game.press()
     some(:left) => game.step_mark(:left)
     some(:right) => game.step_mark(:right)
     some(:take_back) => game.take_back()
+    some(:finish) => game.finish_as_before()
     some(:sound) => settings.toggle_sound()
     some(:help) => @shows_help = true
     none => return

@@ -20,6 +20,11 @@ pub view Dock() {
         >
           "Take back"
         </button>
+        if game.can_finish {
+          <button class="finish" on.click={if not game.is_stray(event) { game.finish_as_before() }}>
+            "Finish as before"
+          </button>
+        }
       </div>
     }
 

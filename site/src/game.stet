@@ -37,8 +37,8 @@ pub var rolling_cart = Roll.from(0)
 pub var is_practice = false
 var mark: Place = 0
 
-// What was sold on the real day that this practice came from, if it came from one.
-pub var real_cones: Int? = none
+// The real day that this practice came from, if it came from one.
+var real_day: Day? = none
 
 // This is the hour that's shown, and `time` catches up with it while the tide and the shadows move.
 pub var hour = 0
@@ -50,6 +50,8 @@ pub live customers = crowd.customers(@people)
 pub live is_last_hour = @hour == hour_count - 1
 pub live is_playing = @phase is not :choosing | :closed
 pub live can_take_back = @is_practice and @is_playing and not @today.hours.is_empty()
+pub live can_finish = @real_day is not none and @is_playing
+pub live real_cones = @real_day.map(real => day.totals(real.hours, @sellers.size)[player])
 
 // These soon pass, and they keep a double press from doing two things.
 pub live is_busy = @phase is :braking | :selling | :shifting or settle_in.running
@@ -95,12 +97,17 @@ pub live goals = stars.goals(@summaries, @totals)
 tested claim if @phase == :trying { @is_practice }
 tested claim if @is_rolling { not @is_practice }
 
+// Only a practice has a real day behind it, and that's the same day on the same beach.
+tested claim if @real_day is some(real) {
+  @is_practice and real.beach == @today.beach and real.number == @today.number
+}
+
 // Only a real game may change a record or the kept game.
 pub fn is_real() -> Bool { not @is_practice }
 
 // Puts aside whatever was going on, and shows this day's morning.
 pub fn visit(beach: Beach, number: DayNumber) {
-  (@is_practice, @real_cones) = (false, none)
+  (@is_practice, @real_day) = (false, none)
   show(Day(beach, number), :choosing, 0)
 }
 
@@ -134,13 +141,19 @@ pub fn start_practice() {
 
 pub fn practice_from(played: Int) {
   if @phase != :closed { return }
-  if not @is_practice { (@is_practice, @real_cones) = (true, @totals[player]) }
+  if not @is_practice { (@is_practice, @real_day) = (true, @today) }
   reopen(played)
   settle_in()
 }
 
 pub fn take_back() {
   if @can_take_back { reopen(@today.hours.size - 1) }
+}
+
+pub fn finish_as_before() {
+  if @is_playing and @real_day is some(real) {
+    show(@today.finished_as(real), :closed, hour_count - 1)
+  }
 }
 
 fn reopen(played: Int) {

@@ -75,6 +75,26 @@ pub fn start_practice(address: Str = "/?beach=spit&day=3") -> BrowserTab {
   tab
 }
 
+// Carries on a game of these parkings on day 3, and closes up.
+pub fn closed_real_day(parkings: [Int], beach: Str = "spit") -> BrowserTab {
+  tab = open_tab("/?beach={beach}&day=3")
+  places = parkings.map(place => "{place - 1}").join(",")
+  game = `{"stamp":"a","beach":"` + beach + `","number":3,"parkings":[` + places + "]}"
+  tab.store(:local, "game", game)
+  tab.set_frame_rate(4)
+  tab.click("Carry on")
+  wait(500ms)
+  tab.click("Close up")
+  wait(1s)
+  tab
+}
+
+pub fn practice_from(tab: BrowserTab, hour: Str) {
+  tab.type("Hour to practice from", hour)
+  tab.click("Practice from")
+  wait(500ms)
+}
+
 // Presses the sand, this many units from the picture's left edge.
 pub fn press_beach(tab: BrowserTab, x: Int) {
   tab.point_at(css(".stage svg"), F64(x), 560.0)
@@ -103,6 +123,12 @@ pub fn practice_hours(tab: BrowserTab, places: [Int]) {
 pub fn commentary(tab: BrowserTab) -> Text { tab.texts(css(".commentary")).join("") }
 
 pub fn scores(tab: BrowserTab) -> List<Text> { tab.texts(css(".scores .total")) }
+
+pub fn comparison(tab: BrowserTab) -> List<Text> { tab.texts(css(".comparison")) }
+
+pub fn chosen_hour(tab: BrowserTab) -> List<Text> {
+  tab.texts(css("option[value='{tab.value("Hour to practice from")}']"))
+}
 
 pub fn is_inside(box: BoundingBox, width: Int, height: Int) -> Bool {
   box.x >= 0.0

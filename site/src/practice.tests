@@ -1,7 +1,8 @@
 import test_tabs { BrowserTab, css, open_tab, role, wait }
 import ./playing {
-  await_button, commentary, marked_place, place_of, play_day, position, practice_hour,
-  practice_hours, press_beach, roll_to, scores, start_game, start_practice,
+  await_button, chosen_hour, closed_real_day, commentary, comparison, marked_place, place_of,
+  play_day, position, practice_from, practice_hour, practice_hours, press_beach, roll_to, scores,
+  start_game, start_practice,
 }
 
 with test_tabs
@@ -32,18 +33,6 @@ fn towels(tab: BrowserTab) -> List<Int> {
 }
 
 fn says_practice(tab: BrowserTab) -> Bool { tab.texts(css("h1")) == ["Practice"] }
-
-fn comparison(tab: BrowserTab) -> List<Text> { tab.texts(css(".comparison")) }
-
-fn chosen_hour(tab: BrowserTab) -> List<Text> {
-  tab.texts(css("option[value='{tab.value("Hour to practice from")}']"))
-}
-
-fn practice_from(tab: BrowserTab, hour: Str) {
-  tab.type("Hour to practice from", hour)
-  tab.click("Practice from")
-  wait(500ms)
-}
 
 test "the arrows move the mark over free places, and each try shows the replies" {
   set_time_limit(120s)
@@ -329,19 +318,6 @@ test "a real day is practiced from its weakest hour, and each practice is compar
   expect tab.stored(:local, "records") == record and tab.count(css(".earned")) == 2
   expect tab.texts(css(".record")) == ["", "Best: 342 cones", ""]
   expect tab.texts(css(".carry-on small")) == ["Pine Spit, day 3, 10 am"]
-}
-
-// Carries on a game of these parkings, and closes up.
-fn closed_real_day(parkings: [Int]) -> BrowserTab {
-  tab = open_tab(spit)
-  places = parkings.map(place => "{place - 1}").join(",")
-  tab.store(:local, "game", `{"stamp":"a","beach":"spit","number":3,"parkings":[` + places + "]}")
-  tab.set_frame_rate(4)
-  tab.click("Carry on")
-  wait(500ms)
-  tab.click("Close up")
-  wait(1s)
-  tab
 }
 
 test "a practice can sell fewer than the real day, or the same, and take back its hours" {

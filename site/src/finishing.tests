@@ -1,0 +1,129 @@
+import test_tabs { BrowserTab, css, wait }
+import ./playing {
+  await_button, chosen_hour, closed_real_day, commentary, comparison, marked_place, place_of,
+  places_marked, practice_from, practice_hour, practice_hours, press_beach, scores,
+}
+
+with test_tabs
+
+const real_day: List<Int> = [22, 9, 11, 13, 15, 14, 9, 6]
+const real_scores: List<Text> = ["342", "136", "154"]
+
+fn practice_of_real_day(hour: Str) -> BrowserTab {
+  tab = closed_real_day(real_day)
+  expect scores(tab) == real_scores
+  practice_from(tab, hour)
+  tab
+}
+
+// Presses F, and waits for the closing's buttons to be ready.
+fn finish(tab: BrowserTab) {
+  tab.press("f")
+  expect tab.count(css(".closing")) == 1
+  wait(1s)
+}
+
+fn charted_places(tab: BrowserTab) -> List<Int> { places_marked(tab, ".parked.seller-you") }
+
+test "finishing with nothing parked gives the real day, wherever the mark is" {
+  set_time_limit(120s)
+  tab = practice_of_real_day("10 am")
+  press_beach(tab, 48 * 12)
+  expect marked_place(tab) == 12
+  if each(true, false) { tab.click("Finish as before") } else { tab.tap("Finish as before") }
+  expect scores(tab) == real_scores and charted_places(tab) == real_day
+  expect comparison(tab) == ["You sold the same as on the real day."]
+}
+
+test "finishing after one changed hour gives a practice's usual closing" {
+  set_time_limit(120s)
+  tab = practice_of_real_day("noon")
+  practice_hour(tab, 13)
+  expect tab.is_visible("Next hour")
+  finish(tab)
+  expect scores(tab) == ["352", "126", "154"]
+  expect comparison(tab) == ["You sold 10 cones more than on the real day."]
+  expect tab.texts(css(".goals small")) == ["(352 to 154)", "(90%)", "(4 of 8)"]
+  expect charted_places(tab) == [22, 9, 13, 13, 15, 14, 9, 6]
+  expect tab.texts(css("h1")) == ["Practice"] and tab.count(css(".star")) == 0
+  expect not tab.is_visible("Challenge a friend") and not tab.is_visible("Finish as before")
+}
+
+test "an hour whose replies are showing stays, and the finished hours can be reopened" {
+  set_time_limit(240s)
+  tab = practice_of_real_day("10 am")
+  press_beach(tab, 48)
+  tab.press("space")
+  wait(1s)
+  expect commentary(tab) == "Nonna Pia counts the customers at each place in reach…"
+  finish(tab)
+  expect scores(tab) == ["128", "190", "314"]
+  expect comparison(tab) == ["You sold 214 cones fewer than on the real day."]
+  closing = tab.screen()
+  wait(10s)
+  expect tab.screen() == closing
+
+  tab.click(css("summary"))
+  expect tab.texts(css("tbody tr:has(td + td) > :nth-child(2)")).map(cell => cell.cut(' ').0)
+    == ["17", "6", "2", "11", "9", "6", "38", "39"]
+
+  expect chosen_hour(tab) == ["1 pm"]
+  tab.click("Practice from")
+  expect ["you", "nonna", "captain"].map(seller => place_of(tab, seller)) == [11, 10, 12]
+  expect marked_place(tab) == 13
+  for _ in 0..3 { tab.press("backspace") }
+  expect tab.is_visible("10 am") and marked_place(tab) == 1
+  finish(tab)
+  expect scores(tab) == real_scores
+}
+
+test "before means the real day, and never an earlier practice" {
+  set_time_limit(240s)
+  tab = practice_of_real_day("4 pm")
+  practice_hour(tab, 19)
+  tab.click("Next hour")
+  wait(500ms)
+  expect commentary(tab) == "The shade and the tide move, and so does the crowd."
+  finish(tab)
+  expect scores(tab) == ["361", "126", "145"]
+  expect comparison(tab) == ["You sold 19 cones more than on the real day."]
+
+  practice_from(tab, "3 pm")
+  practice_hour(tab, 15)
+  finish(tab)
+  expect charted_places(tab) == [22, 9, 11, 13, 15, 15, 9, 6]
+  expect scores(tab) == ["344", "136", "152"]
+}
+
+fn expect_no_finishing(tab: BrowserTab) {
+  before = (commentary(tab), scores(tab), tab.texts(css("#press")))
+  tab.press("f")
+  expect (commentary(tab), scores(tab), tab.texts(css("#press"))) == before
+  expect tab.count(css(".dock")) == 1 and not tab.is_visible("Finish as before")
+}
+
+test "with every hour parked it just closes up, and only a real day's practice can finish" {
+  set_time_limit(240s)
+  tab = practice_of_real_day("5 pm")
+  practice_hour(tab, 16)
+  expect tab.is_visible("Finish as before")
+  finish(tab)
+  expect scores(tab) == ["349", "129", "154"]
+
+  if each(true, false) {
+    tab.click("Replay this day")
+    await_button(tab, "Brake!")
+    expect_no_finishing(tab)
+    tab.press("space")
+    expect_no_finishing(tab)
+    await_button(tab, "Next hour")
+    expect_no_finishing(tab)
+  } else {
+    tab.click("Choose a beach")
+    tab.click("Practice")
+    expect_no_finishing(tab)
+    practice_hours(tab, real_day)
+    practice_from(tab, "noon")
+    expect_no_finishing(tab)
+  }
+}
