@@ -117,7 +117,7 @@ button.big {
   button.big { min-width: 0; min-height: 3.25rem; font-size: 1.1rem; }
 }
 
-/* Practice's three buttons go above the big one in a wide window, and beside it in a narrow one. */
+/* Practice's buttons go above the big one in a wide window, and beside it in a narrow one. */
 @media (width >= 900px) {
   .dock:has(.practice-buttons) { grid-template-rows: auto 1fr; row-gap: 0.375rem; }
   .dock:has(.practice-buttons) > :is(.scores, .commentary) { grid-row: span 2; }
@@ -138,6 +138,19 @@ button.big {
   .dock:has(.practice-buttons) { display: contents; }
   .dock:has(.practice-buttons) > :is(.scores, .commentary) { grid-area: auto; }
   .practice-buttons { align-self: stretch; }
+}
+
+/* "Finish as before" finds its room in the gaps, so that the dock needs no more height. */
+@media (width >= 900px) and (height >= 640px) {
+  .dock:has(.finish) { grid-template-columns: auto 1fr clamp(14.5rem, 100% - 44rem, 21rem); column-gap: 0.75rem; }
+}
+
+@media (width < 640px) and (orientation: portrait) {
+  .dock:has(.finish) { row-gap: 0.375rem; }
+  .dock:has(.finish) .commentary { line-height: 1.25; }
+  .practice-buttons:has(.finish) { display: grid; grid-template-columns: auto auto auto; }
+  .finish { grid-column: 1 / -1; }
+  .practice-buttons:has(.finish) + button.big { height: 100%; }
 }
 
 /* The narrowest short windows have room for the clock or its pips, and not both. */

@@ -2,8 +2,8 @@
 import random
 import test_tabs { BoundingBox, BrowserTab, css, open_tab, wait }
 import ./playing {
-  commentary, is_inside, play_day, play_hour, practice_hour, press_beach, start_game,
-  start_practice,
+  closed_real_day, commentary, is_inside, play_day, play_hour, practice_from, practice_hour,
+  press_beach, start_game, start_practice,
 }
 
 with test_tabs
@@ -144,21 +144,20 @@ fn is_easy_to_read(tab: BrowserTab, width: Int, height: Int) -> Bool {
 }
 
 // It's playable, and its own buttons show too, large enough for a finger, with nothing covered.
-fn fits_practice(tab: BrowserTab, width: Int, height: Int) -> Bool {
+fn fits_practice(tab: BrowserTab, button_count: Int, width: Int, height: Int) -> Bool {
   if not is_playable(tab, width, height) { return false }
   buttons = tab.bounding_boxes(css(".dock button"))
   rest = tab.bounding_boxes(css("h1, .conditions, .tools, .stage svg, .scores, .commentary"))
 
-  buttons.size == 4
+  buttons.size == button_count
     and buttons.all(box => is_inside(box, width, height) and min(box.width, box.height) >= 40.0)
     and are_apart(buttons + rest)
     and not tab.overflows_horizontally(css("html, .dock button"))
 }
 
-test "practice fits every window that play does" {
-  set_time_limit(480s)
-  tab = start_practice("/?beach=riviera&day=3")
-  if each(false, true) {
+// This is a practice at The Riviera, at 10 am.
+fn expect_every_window_fits(tab: BrowserTab, button_count: Int, is_parked: Bool) {
+  if is_parked {
     practice_hour(tab, 8)
     expect commentary(tab).starts_with("You sold 16 cones. Perfect!")
   } else {
@@ -166,8 +165,26 @@ test "practice fits every window that play does" {
     expect commentary(tab).ends_with("Zippy would move to 19.")
   }
 
-  sizes = [(390, 844)] + windows()
-  expect sizes.filter(((width, height)) => not fits_practice(tab, width, height)) == []
+  sizes = [(390, 844), (900, 640)] + windows()
+  expect sizes.filter(((width, height)) => not fits_practice(tab, button_count, width, height))
+    == []
+}
+
+test "practice fits every window that play does" {
+  set_time_limit(480s)
+  expect_every_window_fits(start_practice("/?beach=riviera&day=3"), 4, each(false, true))
+}
+
+test "so does a practice that can be finished as before, with its big button at a phone's bottom" {
+  set_time_limit(480s)
+  tab = closed_real_day([1, 1, 1, 1, 1, 1, 1, 1], beach: "riviera")
+  practice_from(tab, "10 am")
+  expect_every_window_fits(tab, 5, each(false, true))
+
+  tab.resize(390, 844)
+  expect is_at_bottom(tab.bounding_box(css("#press")), 844)
+  tab.tap("Finish as before")
+  expect tab.count(css(".closing")) == 1
 }
 
 test "any upright phone is filled, and its figures are large and clear of each other" {
