@@ -1,7 +1,8 @@
 import test_tabs { BrowserTab, css, wait }
 import ./playing {
   await_button, chosen_hour, closed_real_day, commentary, comparison, marked_place, place_of,
-  places_marked, practice_from, practice_hour, practice_hours, press_beach, scores,
+  places_marked, play_day, practice_from, practice_hour, practice_hours, press_beach, scores,
+  start_game,
 }
 
 with test_tabs
@@ -126,4 +127,92 @@ test "with every hour parked it just closes up, and only a real day's practice c
     practice_from(tab, "noon")
     expect_no_finishing(tab)
   }
+}
+
+test "finishing works at every moment of an hour, and nothing goes on behind the closing" {
+  set_time_limit(240s)
+  tab = closed_real_day(real_day)
+  for button in ["Parking…", "Skip ahead", "Selling…", "Next hour", "Get ready…", "Park"] {
+    practice_from(tab, "noon")
+    press_beach(tab, 48 * 13)
+    tab.press("space")
+    if button is "Get ready…" | "Park" {
+      await_button(tab, "Next hour")
+      tab.press("space")
+    }
+
+    await_button(tab, button)
+    tab.click("Finish as before")
+    wait(6s)
+    expect tab.count(css(".closing")) == 1 and scores(tab) == ["352", "126", "154"]
+  }
+}
+
+test "where a rival has the real day's place, finishing is like pressing the beach there" {
+  set_time_limit(240s)
+  tab = practice_of_real_day("10 am")
+  practice_hour(tab, 10)
+  finish(tab)
+
+  // A rival is at 9 when 11 am begins, and at 13 when 1 pm does.
+  expect charted_places(tab) == [10, 8, 11, 12, 15, 14, 9, 6]
+  tab.click(css("summary"))
+  finished = (scores(tab), comparison(tab), tab.texts(css("tbody td")))
+
+  practice_from(tab, "11 am")
+  expect marked_place(tab) == 8
+  practice_hours(tab, real_day[1..])
+  tab.click(css("summary"))
+  expect (scores(tab), comparison(tab), tab.texts(css("tbody td"))) == finished
+}
+
+test "finishing a better day changes neither the record nor another tab's game" {
+  set_time_limit(120s)
+  tab = practice_of_real_day("noon")
+  other = start_game()
+  other.press("space")
+  (record, kept) = (other.stored(:local, "records"), other.stored(:local, "game"))
+  other.close()
+  expect record is not none and kept is not none
+
+  practice_hour(tab, 13)
+  finish(tab)
+  expect scores(tab)[0] == "352"
+  expect tab.stored(:local, "records") == record and tab.stored(:local, "game") == kept
+}
+
+test "a newer real day takes the place of the one before" {
+  set_time_limit(240s)
+  tab = practice_of_real_day("5 pm")
+  finish(tab)
+  tab.click("Replay this day")
+  play_day(tab, [1, 8, 13, 13, 15, 15, 19, 19])
+
+  // F has nothing to finish on a closing screen.
+  finish(tab)
+  expect tab.count(css(".earned")) == 3
+
+  practice_from(tab, "10 am")
+  finish(tab)
+  expect charted_places(tab) == [1, 8, 13, 13, 15, 15, 19, 19]
+  expect comparison(tab) == ["You sold the same as on the real day."]
+}
+
+test "a double press on Practice from doesn't press Finish as before, which takes its place" {
+  set_time_limit(120s)
+  tab = practice_of_real_day("noon")
+  tab.resize(390, 844)
+  finish_box = tab.bounding_box("Finish as before")
+  finish(tab)
+  tab.scroll_by(css("html"), 0.0, tab.bounding_box("Practice from").y - finish_box.y)
+  expect tab.bounding_box("Practice from").overlaps(finish_box)
+
+  tab.double_click("Practice from")
+  wait(1s)
+  expect tab.is_visible("Park") and tab.is_visible("4 pm")
+}
+
+test "random use of a practice from a real day breaks nothing" {
+  set_time_limit(240s)
+  practice_of_real_day("noon").run_random_steps(40)
 }
