@@ -55,6 +55,11 @@ pub view Help(on.close) {
       "“Park” plays the hour, and “Take back” undoes your latest parking, as far back as 10 am. "
       "A practice earns no stars and isn't kept, and it never changes your records or an unfinished game."
     </p>
+    <p>
+      "If you began from a real day's closing, “Finish as before” parks each hour that's left "
+      "where you parked on the real day, and goes straight to the closing. "
+      "If a rival is in that place now, you get the nearest free one, and of two the left."
+    </p>
     <shortcuts.Sheet commands={keys.all()}/>
     <footer><button class="primary" on.click={on.close()}>"Got it"</button></footer>
   </dialog.Dialog>

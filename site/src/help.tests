@@ -1,5 +1,8 @@
 import test_tabs { css, role }
-import ./playing { commentary, marked_place, practice_hours, start_game, start_practice }
+import ./playing {
+  closed_real_day, commentary, marked_place, practice_from, practice_hours, start_game,
+  start_practice,
+}
 
 with test_tabs
 
@@ -33,4 +36,18 @@ test "the help explains practice, whose keys do nothing while it's open" {
 
   tab.press("right")
   expect marked_place(tab) == 13
+}
+
+test "the help explains Finish as before, and F does nothing while it's open" {
+  set_time_limit(120s)
+  tab = closed_real_day([1, 1, 1, 1, 1, 1, 1, 1])
+  practice_from(tab, "noon")
+  tab.press("?")
+  expect tab.has_text(role(:dialog), "“Finish as before” parks each hour that's left where you")
+  expect tab.has_text(role(:dialog), "In practice from a real day, finish as before")
+  for key in ["f", "escape"] { tab.press(key) }
+  expect tab.count(role(:dialog)) == 0 and tab.is_visible("Park")
+
+  tab.press("f")
+  expect tab.count(css(".closing")) == 1
 }
