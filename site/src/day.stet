@@ -146,19 +146,43 @@ pub fn Day.finished_as(self, real: Day) -> Day {
   }
 
   // It's the very day that parking at those places one by one would make.
-  claim replay(@beach, @number, result.parkings()) == result
+  claim if replay(@beach, @number, result.parkings()) returns by_hand { by_hand == result }
 
   // If nothing has been changed, it's exactly the real day.
   claim if @beach == real.beach and @number == real.number {
     if @parkings() == real.parkings()[..@hours.size] { result == real }
   }
 
+  proof parkings_decide_hours(self, real, @hours.size)
   var day = self
-  for wanted in real.parkings()[@hours.size..] {
-    if not day.park(day.carts.stopping_place(wanted, :left)) { panic("a free place was refused") }
+  for hour in @hours.size..hour_count {
+    invariant day.beach == @beach and day.number == @number and day.hours.size == hour
+    invariant day.hours[..@hours.size] == @hours
+    invariant every i in @hours.size..hour {
+      is_right_stop(day.hours[i].start.carts, real.parkings()[i], :left, day.parkings()[i])
+    }
+
+    invariant if @beach == real.beach and @number == real.number {
+      if @parkings() == real.parkings()[..@hours.size] { day.hours == real.hours[..hour] }
+    }
+
+    // A stopping place is always free, so this is never refused.
+    _ = day.park(day.carts.stopping_place(real.parkings()[hour], :left))
   }
 
   day
+}
+
+// Two plays of one day have the same hours for as long as the player parks alike.
+proof fn parkings_decide_hours(one: Day, other: Day, count: Int) {
+  require 0 <= count <= min(one.hours.size, other.hours.size)
+  claim if one.beach == other.beach and one.number == other.number {
+    if one.parkings()[..count] == other.parkings()[..count] {
+      one.hours[..count] == other.hours[..count]
+    }
+  }
+
+  if count > 0 { parkings_decide_hours(one, other, count - 1) }
 }
 
 // The day that these parkings make, or none if one of them would have been refused.

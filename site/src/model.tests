@@ -69,8 +69,9 @@ pub fn plain_hindsight(lanes: [Int], places: [Int], reaches: [Int]) -> List<(Int
 // they look further and further out, to the left first.
 pub fn plain_hour_near(lanes: [Int], places: [Int], reaches: [Int], wanted: Int) -> List<Int> {
   place = [0, -1, 1, -2, 2, -3, 3]
-    .map(offset => wanted + offset)
-    .first_where(it => 0 <= it < 24 and not places[1..].has(it)) else panic("too many rivals")
+      .map(offset => wanted + offset)
+      .first_where(it => 0 <= it < 24 and not places[1..].has(it))
+    else panic("too many rivals")
   plain_replies(lanes, with_cart_at(places, 0, place), reaches)
 }
 
