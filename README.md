@@ -140,6 +140,10 @@ files, and no proof says what the page draws.
 - The hour that's worked out for a try is the very one that parking there adds to the day, and
   there's none just when parking would be refused. Reopening the hour of a parking gives exactly the
   day that there was before it, and reopening any hour keeps the earlier ones. (`day.stet`)
+- Given the real day, finishing as before keeps the hours that are parked and plays all the rest. Each
+  is at the real day's place if that's free, and otherwise at the nearest free one, and of two the
+  left. The result is the very day that parking at those places one by one makes, and if your
+  parkings so far are the real day's, it's exactly the real day. (`day.stet`)
 - The next place for the mark is the nearest free one on that side, and there's none only if no
   place on that side is free. Given each hour's sales and best place, the suggested hour is the one
   that fell shortest, and of equals the earliest. (`boardwalk.stet`, `summary.stet`)
@@ -164,8 +168,8 @@ refuses "Take back" in a real one, is only tested. (`app.stet`)
 
 A beach's carts start in different places, there's a reach for each rival, and an hour's summary
 never has you selling more than your best place would. The page also has to ask about a rival that
-exists, reopen an hour that's been played, and try a place that's free. Breaking one of these would
-be a panic.
+exists, reopen an hour that's been played, try a place that's free, and finish by a real day that has
+all eight hours. Breaking one of these would be a panic.
 
 ## What's only tested
 
@@ -186,11 +190,16 @@ be a panic.
   back at every moment of an hour, the comparison with a real day, and what's stored afterward.
   `picture.tests` compares three hours' tries, at every free place, with the plain model. After each
   event in any test, a try has to be in a practice and a rolling cart outside one. (`game.stet`)
+- "Finish as before" on the page. `finishing.tests` has which practices offer it, which day it
+  remembers as the real one, finishing at every moment of an hour, a rival in the real day's place,
+  and what's stored afterward. After each event in any test, only a practice may have a real day
+  behind it, and that has to be of the same beach and number. (`game.stet`)
 - That the address follows the day, and the warning about a damaged link (`links.tests`).
 - Double presses, held keys and leaving mid-turn.
-- That play and practice fit the window, which `layout.tests` tries at 122 sizes, that play fills 20
-  upright phones, that a menu with "Carry on" leaves no room unused on a laptop, and that the notice
-  of a copied link covers no button in 16 windows. No test has the browser refuse to copy.
+- That play and practice fit the window, with "Finish as before" or without, which `layout.tests`
+  tries at 122 sizes or more, that play fills 20 upright phones, that a menu with "Carry on" leaves no
+  room unused on a laptop, and that the notice of a copied link covers no button in 16 windows. No
+  test has the browser refuse to copy.
 
 No test listens to the bells or looks at pixels. The tests know a seller's things by their class, and
 check that the style sheet gives each seller a different color.
