@@ -116,53 +116,53 @@ like. The heading says "Practice" throughout.
 
 ## What's proved
 
-These hold for any crowd, and for any number of carts that a beach can have. They're about the rules'
-files, and no proof says what the page draws.
+These hold for any crowd, and for any number of carts that a beach can have. They're proved of the
+rules alone. That the page gives the rules the right facts, draws their answers, and saves and reads
+back your game and your records is only tested.
 
-- No two carts are in the same place, after any turn. Given the place that you brake for and your
-  heading, you get the nearest free place, and of two the one ahead. That moves no rival, and no
-  rival moves you off it. (`boardwalk.stet`, `hour.stet`)
-- Everyone in an hour's crowd makes one purchase, from the nearest cart, and their walk is the
-  distance to it. Of the people halfway between two neighboring carts, the left one gets as many as
-  the right or one more. The hour's sales add up to the size of the crowd, and a cart's total over
-  any hours is the purchases made from it. (`market.stet`, `crowd.stet`, `day.stet`)
-- A rival ends its turn on a free place within its reach, and no other such place would win it more
-  of this hour's crowd, with the other carts where they are at that turn. Of equally good places it
-  takes the nearest and then the left one, so it moves only if it gains. Its reach is the one in the
-  sellers' table. (`rivals.stet`, `hour.stet`, `day.stet`)
-- A day starts with nothing sold, and each hour with the carts where the last one left them. Parking
-  changes neither the day's crowds nor an earlier hour, and is refused only at a rival's place or
-  after closing. (`day.stet`)
-- Replaying a day from its beach, its number and your parkings gives that very day back, with the
-  same crowds, carts and sales, which are all that the stars go by. Whatever is replayed has exactly
-  the parkings that were given, so a list that the rules would refuse gives no day. Saving that list
-  and reading it back are only tested. (`day.stet`)
-- The hour that's worked out for a try is the very one that parking there adds to the day, and
-  there's none just when parking would be refused. Reopening the hour of a parking gives exactly the
-  day that there was before it, and reopening any hour keeps the earlier ones. (`day.stet`)
-- Given the real day, finishing as before keeps the hours that are parked and plays all the rest. Each
-  is at the real day's place if that's free, and otherwise at the nearest free one, and of two the
-  left. The result is the very day that parking at those places one by one makes, and if your
-  parkings so far are the real day's, it's exactly the real day. (`day.stet`)
-- The next place for the mark is the nearest free one on that side, and there's none only if no
-  place on that side is free. Given each hour's sales and best place, the suggested hour is the one
-  that fell shortest, and of equals the earliest. (`boardwalk.stet`, `summary.stet`)
-- The lists behind the tiles have each open place once, with what it would sell. A rival's list has
-  the place that it took, and none that's better. No free place would have sold you more in an hour
-  than the one that's named as your best. (`rivals.stet`, `hour.stet`)
-- An hour's figures for the chart and the stars are that hour's own: its sales, the places that they
-  were made from, your best place, and the total and the longest walk. (`summary.stet`)
-- Given the totals, you win just when you've outsold every rival, and draw just when you've matched
-  the best of them. A margin is the gap to the best of them. (`summary.stet`)
-- Given the totals and each hour's sales and best place, a day is worth a star for each goal that it
-  meets. Adding a day to a record leaves the greater stars and the greater cones, and never a sum.
-  (`stars.stet`)
+- **Parking.** No two carts are ever in the same place. You get the free place that's nearest the one
+  you brake for, and of two the one ahead. That moves no rival, and no rival moves you off it.
+  (`boardwalk.stet`, `hour.stet`)
+- **Buying.** Each hour, everyone buys once from the nearest cart, and their walk is the distance to
+  it. Of the people halfway between two neighboring carts, the left one gets as many as the right or
+  one more. A cart's total is the cones that were bought from it, with none lost or counted twice.
+  (`market.stet`, `crowd.stet`, `day.stet`)
+- **Rivals.** A rival takes the free place within its reach that wins the most of this hour's crowd,
+  with the other carts where they are at its turn. Of equally good places it takes the nearest and
+  then the left one, so it moves only if it gains. (`rivals.stet`, `hour.stet`, `day.stet`)
+- **The day.** It starts with nothing sold, and each hour starts with the carts where the last one
+  left them. Parking changes neither the crowds nor an earlier hour, and is refused only at a rival's
+  place or after the eighth hour. (`day.stet`)
+- **Carrying on.** A day's beach, its number and your parkings give that very day back, with the same
+  crowds, carts and sales. No parking is added or dropped, and a list that couldn't have been played
+  gives no day. (`day.stet`)
+- **Trying and taking back.** You can try a place just when you could park there, and the try is
+  exactly the hour that parking gives. Taking back leaves the day exactly as it was before that
+  parking, and reopening any hour keeps the earlier ones. (`day.stet`)
+- **Finishing as before.** The hours that are parked stay. Each of the rest is at the real day's place
+  if that's free, and otherwise at the nearest free one, and of two the left. You get the very day
+  that parking there by hand makes, and if you've changed nothing, exactly the real day. (`day.stet`)
+- **The mark and the suggested hour.** A step left or right finds the nearest free place on that side,
+  if there is one. The hour that's suggested for practice fell the most cones short of its best place,
+  and is the earliest of equals. (`boardwalk.stet`, `summary.stet`)
+- **The tiles.** Each place that was open to a cart is listed once, with what it would have sold. A
+  rival's list has the place that it took, and none that's better. No free place would have sold you
+  more than the one that's named as your best. (`rivals.stet`, `hour.stet`)
+- **The chart.** An hour's sales, the carts' places, your best place, and the total and the longest
+  walk are those of that hour as it was played. (`summary.stet`)
+- **Winning.** You win just when you've outsold every rival, and draw just when you've matched the
+  best of them. The margin is the gap to the best of them. (`summary.stet`)
+- **Stars and records.** A day is worth a star for each goal that it meets. Adding a day to a record
+  leaves the greater stars and the greater cones, and never a sum. (`stars.stet`)
 
-The compiler also checks that only closing a day calls `records.add`, that only a brake calls
-`kept.keep`, and that only closing or leaving calls `kept.forget`. It's proved that each of those
-calls is made only after the page has asked whether the game is real, and been told that it is. Only
-"Take back" and "Practice from" reopen an hour. That the page knows a practice from a real game, and
-refuses "Take back" in a real one, is only tested. (`app.stet`)
+Two things are proved of the page itself. (`app.stet`)
+
+- **Only closing up adds to a record, and only a brake keeps a game.** The page asks to forget a game
+  only at closing up or leaving. It does each of these only after checking that the game is real.
+  That this check knows a practice from a real game is only tested, and so is which game is
+  forgotten. A brake that can't be saved also erases the kept game.
+- **Only "Take back" and "Practice from" reopen an hour.** That a real game refuses "Take back" is
+  only tested.
 
 ## What's checked at run time
 
