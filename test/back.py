@@ -6,9 +6,11 @@ A page test can't, since its `back()` always loads the page afresh.
 import contextlib
 import functools
 import http.server
+import itertools
 import json
 import os
 import shutil
+import signal
 import subprocess
 import tempfile
 import threading
@@ -19,7 +21,7 @@ REAL_DAY = [22, 9, 11, 13, 15, 14, 9, 6]
 
 # This runs before each page. It speeds time up, and notes whether the page has been restored.
 PRELUDE = """{
-  const speed = 6, timeout = setTimeout, frame = requestAnimationFrame
+  const speed = 12, timeout = setTimeout, frame = requestAnimationFrame
   window.setTimeout = (run, ms = 0, ...rest) => timeout(run, ms / speed, ...rest)
   window.requestAnimationFrame = run => frame(now => run(now * speed))
   addEventListener("pageshow", event => window.shown = event.persisted ? "restored" : "loaded")
@@ -45,6 +47,7 @@ class Tab:
         target = self.send("Target.createTarget", url="about:blank")["targetId"]
         self.session = self.send("Target.attachToTarget", targetId=target, flatten=True)["sessionId"]
         self.send("Page.enable")
+        self.send("Emulation.setEmulatedMedia", features=[{"name": "prefers-reduced-motion", "value": "reduce"}])
         self.send("Page.addScriptToEvaluateOnNewDocument", source=PRELUDE)
 
     def send(self, method, **params):
@@ -92,10 +95,11 @@ class Tab:
         self.run("new Promise(requestAnimationFrame)")
 
     def begin(self, address):
-        """Opens the page with nothing saved."""
+        """Opens the page with no game or record saved, and at the quickest pace."""
         self.visit("/?day=1")
         self.run("localStorage.clear()")
         self.visit(address)
+        self.press("Runaway")
 
     def texts(self, css):
         return self.run(f"texts({css!r})")
@@ -155,7 +159,85 @@ def back_revives_no_closed_game(tab):
     assert len(tab.texts("[aria-label='Pine Spit'] .earned")) == 2
 
 
-TESTS = [back_takes_back_no_brake, back_revives_no_closed_game]
+def keep_hours(tab, hours):
+    game = {"stamp": "a", "beach": "spit", "number": 3, "parkings": [place - 1 for place in REAL_DAY[:hours]]}
+    tab.run(f"localStorage.game = {json.dumps(game)!r}")
+
+
+def ask_to_leave(tab):
+    tab.press("Choose a beach")
+    tab.wait_until("button('Leave')")
+
+
+def brake(tab):
+    tab.press("Next hour")
+    tab.press("Brake!")
+
+
+# What a page is doing as it's left, having carried on from 3 pm, and the hours played by then.
+MOMENTS = {
+    "reviewing": (lambda tab: None, 6),
+    "rolling": (lambda tab: (tab.press("Next hour"), tab.wait_until("button('Brake!')")), 6),
+    "replying": (brake, 7),
+    "asking": (ask_to_leave, 6),
+}
+
+
+def meet_fate(tab, fate, hours):
+    """Does this to a kept game of so many hours, and returns what the menu should then offer."""
+    if fate != "untouched":
+        tab.carry_on()
+    if fate == "braked":
+        brake(tab)
+        hours += 1
+    elif fate == "left":
+        ask_to_leave(tab)
+        tab.press("Leave")
+        tab.wait_until("button('Start the day')")
+    elif fate == "closed":
+        for _ in range(hours, 8):
+            brake(tab)
+        tab.press("Close up")
+    return [] if fate in ("left", "closed") else [f"Pine Spit, day 3, {hours - 3} pm"]
+
+
+def no_restored_page_is_behind_its_game(tab):
+    fates = ["untouched", "braked", "left", "closed"]
+    for (row, moment), (column, fate) in itertools.product(enumerate(MOMENTS), enumerate(fates)):
+        (reach, hours), is_forward = MOMENTS[moment], (row + column) % 2 == 1
+        print(f"{'Forward' if is_forward else 'Back'} to {moment}, when the game's been {fate}")
+        tab.visit("/?day=1")
+        keep_hours(tab, 6)
+        tab.visit(SPIT)
+        tab.carry_on()
+        reach(tab)
+        tab.go(-1) if is_forward else tab.visit("/")
+        offers = meet_fate(tab, fate, hours)
+        tab.go(1 if is_forward else -1)
+        tab.expect_menu(offers)
+        assert tab.texts("dialog[open]") == []
+
+
+def a_practice_and_a_closing_are_restored_as_they_were(tab):
+    tab.begin(SPIT)
+    keep_hours(tab, 8)
+    tab.visit("/")
+    tab.carry_on()
+    for press, shown in [("Close up", "Replay this day"), ("Practice from", "Park")]:
+        tab.press(press)
+        tab.wait_until(f"button({shown!r})")
+        words = tab.texts("main")
+        tab.visit("/")
+        tab.go(-1)
+        assert tab.texts("main") == words
+
+
+TESTS = [
+    back_takes_back_no_brake,
+    back_revives_no_closed_game,
+    no_restored_page_is_behind_its_game,
+    a_practice_and_a_closing_are_restored_as_they_were,
+]
 
 
 class QuietFiles(http.server.SimpleHTTPRequestHandler):
@@ -174,7 +256,7 @@ def open_tab(site):
         chromium = subprocess.Popen(
             ["sh", "-c", 'exec "$@" 3<&0 4>&1 </dev/null >/dev/null 2>&1', "sh", program,
              "--headless", "--no-sandbox", "--remote-debugging-pipe", "--disable-background-networking",
-             "--mute-audio", "--window-size=1280,800", f"--user-data-dir={profile}"],
+             "--disable-gpu", "--mute-audio", "--window-size=1280,800", f"--user-data-dir={profile}"],
             stdin=subprocess.PIPE, stdout=subprocess.PIPE, bufsize=0,
         )
         try:
@@ -185,6 +267,7 @@ def open_tab(site):
 
 
 def main():
+    signal.alarm(600)  # If the page hangs, this ends the script, and Chromium goes with its pipes.
     has_failed = False
     with open_tab(os.environ["SITE"]) as tab:
         for test in TESTS:
