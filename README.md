@@ -89,6 +89,9 @@ like. The heading says "Practice" throughout.
   the focus when the address names both that beach and that day.
 - **It returns to the end of that hour,** with the same crowds, carts, sales and stars as if the game
   had never been interrupted. After the eighth hour, "Close up" is still to be pressed.
+- **Back or Forward to a real game in play shows the menu,** as a reload does, even if the browser has
+  kept the old page. The game may have gone on or ended since, so "Carry on" is the way back in. A
+  practice or a closing screen that the browser has kept comes back as it was.
 - **It never takes back a brake.** If a brake can't be saved, as when the browser's storage is full,
   the page says so, and nothing is kept until one can be.
 - **Closing up, or confirming "Leave", forgets that game,** but not one that another tab has kept. If

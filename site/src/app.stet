@@ -1,3 +1,4 @@
+import browser
 import icons { Icon }
 import widgets/dialog
 import widgets/shortcuts
@@ -35,7 +36,7 @@ var listener = shortcuts.Listener()
 var shows_help = false
 
 view Page() {
-  <main on.keydown={press_key(event)}>
+  <main on.mount={watch_for_return()} on.keydown={press_key(event)}>
     <header>
       if game.is_practice {
         <h1 class="practice">"Practice"</h1>
@@ -96,7 +97,7 @@ view Conditions() {
 view Tools() {
   <div class="tools">
     if game.phase != :choosing {
-      <Tool label="Choose a beach" on.click={await leave()}><Icon name={icons.map}/></Tool>
+      <Tool label="Choose a beach" on.click={leave()}><Icon name={icons.map}/></Tool>
     }
     <Tool
       label={if settings.has_sound { "Mute" } else { "Unmute" }}
@@ -114,7 +115,9 @@ view Tool(label: Str, children: view(), ...button) {
   <button class="ghost icon" aria-label={label} data-tip={label} ...>children()</button>
 }
 
-fn leave() {
+action leave() {
+  skip if running
+
   if game.is_playing and game.is_real() and not game.today.hours.is_empty() {
     is_sure = await dialog.confirm(
       "Leave before closing?",
@@ -127,4 +130,14 @@ fn leave() {
   }
 
   game.visit(game.today.beach, game.today.number)
+}
+
+// Back and Forward can restore this page just as it was left, though its game may have gone on or
+// ended in another page since. So a real game gives way to the menu, as it does at a reload.
+fn watch_for_return() {
+  window.on_pageshow(shown => if shown.persisted and game.is_playing and game.is_real() {
+    leave.stop()
+    kept.put_down()
+    game.visit(game.today.beach, game.today.number)
+  })
 }

@@ -32,6 +32,12 @@ pub fn take_up() -> Day? {
   offer()
 }
 
+// Leaves the kept game for the menu to offer, as it is by now.
+pub fn put_down() {
+  @saved.read_again()
+  @own_stamp = none
+}
+
 pub fn keep(today: Day) {
   stamp = page.uuid()
   @saved.set(Game { stamp, beach: today.beach, number: today.number, parkings: today.parkings() })
