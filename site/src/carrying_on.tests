@@ -1,15 +1,12 @@
 import random
 import test_tabs { BrowserTab, css, open_tab, wait }
 import ./playing {
-  await_button, commentary, place_of, play_day, play_hour, position, roll_to, scores, start_game,
+  await_button, commentary, offers, offers_in_new_tab, place_of, play_day, play_hour, position, roll_to, scores, start_game,
 }
 
 with test_tabs
 
 const spit = "/?beach=spit&day=3"
-
-// The game that the menu offers to carry on, if there is one.
-fn offers(tab: BrowserTab) -> List<Text> { tab.texts(css(".carry-on small")) }
 
 fn cart_places(tab: BrowserTab) -> List<Int> {
   ["you", "nonna", "captain"].map(seller => place_of(tab, seller))
@@ -135,13 +132,6 @@ fn parked_at(place: Int) -> BrowserTab {
 fn leave(tab: BrowserTab) {
   tab.click("Choose a beach")
   tab.click("Leave")
-}
-
-fn offers_in_new_tab() -> List<Text> {
-  tab = open_tab("/")
-  shown = offers(tab)
-  tab.close()
-  shown
 }
 
 test "the last brake in any tab decides what's kept, and leaving forgets only that tab's game" {

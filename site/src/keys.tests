@@ -1,12 +1,7 @@
-import test_tabs { BrowserTab, open_tab, wait }
-import ./playing { play_hour, start_game }
+import test_tabs { open_tab, wait }
+import ./playing { play_hour, start_game, words_and_controls }
 
 with test_tabs
-
-// The beach is left out, since the cart rolls on by itself.
-fn words_and_controls(tab: BrowserTab) -> List<Text> {
-  tab.screen().lines().map(line => copy line).filter(line => not line.starts_with("(The beach)"))
-}
 
 test "however long a shortcut is held, its repeats do nothing" {
   set_time_limit(240s)

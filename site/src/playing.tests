@@ -1,5 +1,5 @@
 // Steps and readings that the page tests share.
-import test_tabs { BoundingBox, BrowserTab, becomes_true, css, open_tab, wait }
+import test_tabs { BoundingBox, BrowserTab, becomes_true, css, open_blank_tab, open_tab, wait }
 
 // Opens a game in which the cart is already rolling.
 pub fn start_game(address: Str = "/?day=3") -> BrowserTab {
@@ -75,17 +75,38 @@ pub fn start_practice(address: Str = "/?beach=spit&day=3") -> BrowserTab {
   tab
 }
 
-// Carries on a game of these parkings on day 3, and closes up.
-pub fn closed_real_day(parkings: [Int], beach: Str = "spit") -> BrowserTab {
-  tab = open_tab("/?beach={beach}&day=3")
+pub fn open_touch_tab(address: Str) -> BrowserTab {
+  tab = open_blank_tab()
+  tab.add_touch_screen()
+  tab.visit(address)
+  tab
+}
+
+// Has the browser keep a game of these parkings on day 3.
+pub fn keep_game(tab: BrowserTab, parkings: [Int], beach: Str = "spit") {
   places = parkings.map(place => "{place - 1}").join(",")
   game = `{"stamp":"a","beach":"` + beach + `","number":3,"parkings":[` + places + "]}"
   tab.store(:local, "game", game)
+}
+
+// Goes from the menu to the end of such a game's last hour.
+pub fn carry_on_from(tab: BrowserTab, parkings: [Int], beach: Str = "spit") {
+  keep_game(tab, parkings, beach: beach)
   tab.set_frame_rate(4)
   tab.click("Carry on")
   wait(500ms)
+}
+
+pub fn close_up(tab: BrowserTab) {
   tab.click("Close up")
   wait(1s)
+}
+
+// Carries on a game of these parkings on day 3, and closes up.
+pub fn closed_real_day(parkings: [Int], beach: Str = "spit") -> BrowserTab {
+  tab = open_tab("/?beach={beach}&day=3")
+  carry_on_from(tab, parkings, beach: beach)
+  close_up(tab)
   tab
 }
 
@@ -118,6 +139,21 @@ pub fn practice_hours(tab: BrowserTab, places: [Int]) {
     tab.press("space")
     wait(2s)
   }
+}
+
+// The game that the menu offers to carry on, if there is one.
+pub fn offers(tab: BrowserTab) -> List<Text> { tab.texts(css(".carry-on small")) }
+
+pub fn offers_in_new_tab() -> List<Text> {
+  tab = open_tab("/")
+  shown = offers(tab)
+  tab.close()
+  shown
+}
+
+// The beach is left out, since the cart rolls on by itself.
+pub fn words_and_controls(tab: BrowserTab) -> List<Text> {
+  tab.screen().lines().map(line => copy line).filter(line => not line.starts_with("(The beach)"))
 }
 
 pub fn commentary(tab: BrowserTab) -> Text { tab.texts(css(".commentary")).join("") }
