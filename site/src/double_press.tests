@@ -1,4 +1,4 @@
-import test_tabs { BoundingBox, BrowserTab, css, role, wait }
+import test_tabs { BoundingBox, BrowserTab, css, open_tab, role, wait }
 import ./playing {
   await_button, carry_on_from, close_up, keep_game, marked_place, offers, offers_in_new_tab,
   open_touch_tab, play_day, practice_from, start_game, words_and_controls,
@@ -80,4 +80,134 @@ test "nor does it do anything in a practice" {
   tab.tap("How to play")
   press_twice(tab, "Got it", true)
   expect words_and_controls(tab) == before and marked_place(tab) == 11
+}
+
+type Screen = menu | rolling | reviewing | trying | closing
+
+fn open_screen(screen: Screen, is_touch: Bool) -> BrowserTab {
+  tab = if is_touch { open_touch_tab(spit) } else { open_tab(spit) }
+  match screen {
+    :menu => keep_game(tab, [22])
+    :rolling | :reviewing => carry_on_from(tab, [22])
+    :trying | :closing => {
+      carry_on_from(tab, real_day)
+      close_up(tab)
+    }
+  }
+
+  tab.set_frame_rate(2)
+  if screen == :trying { practice_from(tab, "noon") }
+  if screen == :rolling {
+    tab.press("space")
+    await_button(tab, "Brake!")
+  }
+
+  tab
+}
+
+// All that a stray press could change. The words give a practice's mark.
+fn state(tab: BrowserTab) -> (List<Text>, Text?) {
+  (words_and_controls(tab), tab.stored(:local, "game"))
+}
+
+// Each dialog's button lies over something different in each of these.
+const windows: List<(Int, Int)> = [(320, 520), (390, 844), (844, 390), (1280, 800)]
+
+// The buttons that open a dialog on this screen, each with the one that closes it.
+fn dialogs(screen: Screen) -> List<(Text, Text)> {
+  var pairs: List<(Text, Text)> = [("How to play", "Got it")]
+  if screen is :rolling | :reviewing { pairs.push(("Choose a beach", "Keep selling")) }
+  pairs
+}
+
+test "on any screen, a double press of a dialog's button closes it and changes nothing else" {
+  set_time_limit(480s)
+  (screen, is_touch) = (each(Screen.all), each(false, true))
+  tab = open_screen(screen, is_touch)
+  for (width, height) in windows {
+    tab.resize(width, height)
+    before = state(tab)
+    for (opener, closer) in dialogs(screen) {
+      tab.press_in(opener, "enter")
+      press_twice(tab, closer, is_touch)
+      wait(1s)
+      expect state(tab) == before
+    }
+  }
+}
+
+test "so does a double press outside the help, over the beach or any control" {
+  set_time_limit(480s)
+  (screen, is_touch) = (each(Screen.all), each(false, true))
+  tab = open_screen(screen, is_touch)
+  tab.resize(1280, 1000)
+  before = state(tab)
+  spots = tab.bounding_boxes(css(".stage, button, summary")).map(
+    box => (if box.x < 300.0 { box.x + 10.0 } else { box.x + box.width - 10.0 }, middle(box).1)
+  )
+
+  // The help covers the middle of the window.
+  outside = spots.filter(((x, _)) => not (300.0 < x < 980.0))
+  expect outside.size >= 4
+  for spot in outside {
+    tab.press("?")
+    press_twice_at(tab, role(:dialog), spot, is_touch)
+    wait(1s)
+    expect state(tab) == before
+  }
+}
+
+test "so does a double press of Space or Enter, wherever the focus goes back to" {
+  set_time_limit(480s)
+  screen = each(Screen.all)
+  tab = open_screen(screen, false)
+  before = state(tab)
+  for key in ["space", "enter"] {
+    for (opener, closer) in dialogs(screen) {
+      if opener == "How to play" { tab.press("?") } else { tab.press_in(opener, "enter") }
+      tab.press_in(closer, key)
+      wait(450ms)
+      tab.press(key)
+      wait(1s)
+      expect state(tab) == before
+    }
+  }
+}
+
+test "a double press of Leave shows the menu, and presses nothing on it" {
+  set_time_limit(240s)
+  is_touch = each(false, true)
+  tab = if is_touch { open_touch_tab(spit) } else { open_tab(spit) }
+  for (width, height) in windows {
+    tab.resize(width, height)
+    menu = state(tab)
+    carry_on_from(tab, [22])
+    tab.click("Choose a beach")
+    press_twice(tab, "Leave", is_touch)
+    wait(1s)
+    expect state(tab) == menu
+  }
+}
+
+test "a double press that dismisses the notice of a failed save does nothing else either" {
+  set_time_limit(240s)
+  ((width, height), is_touch) = (each((320, 520), (560, 280), (640, 400)), each(false, true))
+  tab = open_screen(:rolling, is_touch)
+  tab.resize(width, height)
+  before = state(tab)
+  tab.set_storage_full(true)
+  for _ in 0..2 { tab.press("m") }
+  box = tab.bounding_box("Dismiss")
+  press_twice_at(tab, "Dismiss", (middle(box).0, box.y + box.height - 1.0), is_touch)
+  expect state(tab) == before
+}
+
+test "a press that isn't a repeat of the one that closed a dialog brakes at once" {
+  set_time_limit(240s)
+  tab = open_screen(:rolling, false)
+  tab.click("Choose a beach")
+  (closer, brake) = (each("click", "escape", "enter"), each("click", "space"))
+  if closer == "click" { tab.click("Keep selling") } else { tab.press_in("Keep selling", closer) }
+  if brake == "click" { tab.click("Brake!") } else { tab.press(brake) }
+  expect tab.is_visible("Braking…")
 }
