@@ -21,6 +21,9 @@ every free place. The best is filled in pink, yours has a dark ring that's tied 
 place that was taken when you braked has that rival's color and initial. M mutes the bells, and ?
 shows the rules.
 
+A double press that closes a dialog, or dismisses a notice, does nothing else. For 0.7 s afterward,
+the page ignores the same key, or a press within 50 pixels of the first. Any other press works at once.
+
 A day's number decides its tide and its crowd, so a link such as `?beach=spit&day=3` gives a friend
 the same day. The menu names its day, and "Another day" draws a different one. Once you start, or
 choose a beach or a day, the address names what's on the screen, and Back gains no step.

@@ -7,6 +7,7 @@ import ./bells
 import ./closing
 import ./day
 import ./dock
+import ./double_press
 import ./game
 import ./help
 import ./kept
@@ -36,7 +37,13 @@ var listener = shortcuts.Listener()
 var shows_help = false
 
 view Page() {
-  <main on.mount={watch_for_return()} on.keydown={press_key(event)}>
+  <main
+    on.mount={
+      double_press.guard()
+      watch_for_return()
+    }
+    on.keydown={press_key(event)}
+  >
     <header>
       if game.is_practice {
         <h1 class="practice">"Practice"</h1>

@@ -1,4 +1,4 @@
-import test_tabs { css, role }
+import test_tabs { css, role, wait }
 import ./playing {
   closed_real_day, commentary, marked_place, practice_from, practice_hours, start_game,
   start_practice,
@@ -20,6 +20,7 @@ test "Space doesn't brake while the help is open, and does once it has closed" {
   tab.press_in("Got it", "space")
   expect tab.count(role(:dialog)) == 0 and tab.is_visible("Brake!")
 
+  wait(1s)
   tab.press_in("How to play", "space")
   expect tab.count(role(:dialog)) == 0 and commentary(tab).starts_with("You park")
 }
