@@ -1,21 +1,24 @@
 import test_tabs { BrowserTab, css, open_tab }
-import ./playing { play_day, play_hour, scores, start_game }
+import ./playing { carry_on_from, close_up, play_day, play_hour, scores, start_game }
 
 with test_tabs
 
 const spit = "/?beach=spit&day=3"
 
-// Each beach's stars and its best sales, as the menu of a new tab shows them.
-fn shown_records() -> List<Text> {
-  tab = open_tab("/")
-  shown = ["Gull Cove", "Pine Spit", "The Riviera"].map(beach => {
+// Each beach's stars and its best sales, as this tab's menu shows them.
+fn records_in(tab: BrowserTab) -> List<Text> {
+  ["Gull Cove", "Pine Spit", "The Riviera"].map(beach => {
     card = ".beach[aria-label='{beach}']"
     stars = tab.count(css("{card} .earned"))
     expect tab.name_of(css("{card} .record > span")) == "{stars} of 3 stars"
     best = tab.texts(css("{card} .record")).join("")
     if best.is_empty() { "{stars}" } else { "{stars} {best}" }
   })
+}
 
+fn shown_records() -> List<Text> {
+  tab = open_tab("/")
+  shown = records_in(tab)
   tab.close()
   shown
 }
@@ -88,4 +91,41 @@ test "records that can't be read count as none, and the next day is still saved"
   expect shown_records() == ["0", "0", "0"]
   _ = goals_met([24, 8, 11, 23, 6, 13, 5, 10])
   expect shown_records() == ["0", "1 Best: 234 cones", "0"]
+}
+
+const real_day: List<Int> = [22, 9, 11, 13, 15, 14, 9, 6]
+const far_left: List<Int> = [1, 1, 1, 1, 1, 1, 1, 1]
+
+// Goes from the menu to the closing of such a day, which is the only time that the storage is full.
+fn close_day(tab: BrowserTab, beach: Str, parkings: [Int], is_full: Bool = false) {
+  carry_on_from(tab, parkings, beach: beach)
+  tab.set_storage_full(is_full)
+  close_up(tab)
+  tab.set_storage_full(false)
+}
+
+fn says_unsaved(tab: BrowserTab) -> Bool { tab.has_text(css("body"), "couldn't be saved") }
+
+test "a record that couldn't be saved costs no later one, from this tab or another" {
+  set_time_limit(120s)
+  first = open_tab("/")
+  close_day(first, "spit", real_day, is_full: true)
+  expect says_unsaved(first)
+  first.click("Dismiss")
+
+  second = open_tab("/")
+  close_day(second, "riviera", far_left)
+  first.click("Choose a beach")
+  close_day(first, "cove", far_left)
+  expect not says_unsaved(first)
+
+  expected = [
+    "0 Best: {scores(first)[0]} cones",
+    "2 Best: 342 cones",
+    "0 Best: {scores(second)[0]} cones",
+  ]
+  first.click("Choose a beach")
+  expect records_in(first) == expected
+  first.reload()
+  expect records_in(first) == expected
 }
