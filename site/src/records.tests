@@ -1,3 +1,4 @@
+import random
 import test_tabs { BrowserTab, css, open_tab }
 import ./playing { carry_on_from, close_up, play_day, play_hour, scores, start_game }
 
@@ -128,4 +129,57 @@ test "a record that couldn't be saved costs no later one, from this tab or anoth
   expect records_in(first) == expected
   first.reload()
   expect records_in(first) == expected
+}
+
+// A day that's been closed up in one of the tabs, with the stars and the cones that it showed.
+data Closed { tab: Int, beach: Text, stars: Int, cones: Int, is_saved: Bool }
+
+fn best_of(days: [Closed]) -> List<Text> {
+  ["cove", "spit", "riviera"].map(beach => {
+    here = days.filter(day => day.beach == beach)
+    match (here.map(day => day.stars).max(), here.map(day => day.cones).max()) {
+      (some(stars), some(cones)) => "{stars} Best: {cones} cones"
+      else => "0"
+    }
+  })
+}
+
+fn saved_records(days: [Closed]) -> List<Text> { best_of(days.filter(day => day.is_saved)) }
+
+// In the spit's days, more stars don't always go with more cones.
+const playable_days: List<(Text, List<Int>)> = [
+  ("cove", far_left),
+  ("riviera", far_left),
+  ("spit", far_left),
+  ("spit", [1, 5, 21, 19, 1, 7, 9, 5]),
+  ("spit", [1, 12, 16, 16, 12, 16, 11, 12]),
+  ("spit", real_day),
+]
+
+test "whenever the storage is full, every other closing counts, and one that can't says so" {
+  set_time_limit(480s)
+  var rng = random.new(each(1..=4)), days = List<Closed>()
+  tabs = [open_tab("/"), open_tab("/")]
+  for _ in 0..10 {
+    (turn, is_full) = (rng.below(2), rng.below(2) == 0)
+    (tab, (beach, parkings)) = (tabs[turn], playable_days[rng.below(playable_days.size)])
+    close_day(tab, beach, parkings, is_full: is_full)
+    cones = scores(tab)[0].to_int() else panic("a score is a number")
+    today = Closed { tab: turn, beach, stars: tab.count(css(".earned")), cones, is_saved: true }
+    is_lost = is_full and saved_records(days + [today]) != saved_records(days)
+    if tab.is_visible("Dismiss") { tab.click("Dismiss") }
+    expect says_unsaved(tab) == is_lost
+
+    // A tab's earlier days are saved too, as soon as one of its closings has room.
+    days.push(Closed { ..today, is_saved: false })
+    for edit day in days {
+      if day.tab == turn and not is_full { day.is_saved = true }
+    }
+
+    expect shown_records() == saved_records(days)
+    tab.click("Choose a beach")
+    for index, either in tabs {
+      expect records_in(either) == best_of(days.filter(day => day.is_saved or day.tab == index))
+    }
+  }
 }
