@@ -116,7 +116,9 @@ like. The heading says "Practice" throughout.
 - **A day earns up to three stars:** for outselling every rival, for selling 85% of what each hour's
   best place would have, and for parking at a best place 4 times. A draw isn't a win.
 - **A beach's record is the most stars, and the most cones, of any one day.** The two may come from
-  different days. A day counts once you've closed up.
+  different days. A day counts once you've closed up, in any tab.
+- **If a record can't be saved,** as when the browser's storage is full, its closing screen says so.
+  That tab shows it until a reload, and tries again at each later closing.
 - **Pace doesn't count** in a record or a challenge, which are the same at Amble as at Runaway.
 - **No day is promised to be winnable.** On some, even each hour's best place won't outsell a rival.
 

@@ -23,6 +23,7 @@ h2 { margin: 0; font-size: clamp(1.4rem, 5vw, 2.1rem); font-weight: 800; }
 .goals li { display: flex; gap: 0.4rem; align-items: center; color: var(--muted-foreground); font-size: 1rem; }
 .goals .met { color: var(--foreground); font-weight: 600; }
 .goals .star { font-size: 1.5rem; }
+.alert { width: 100%; margin: 0; }
 
 .panels { display: grid; grid-template-columns: repeat(auto-fit, minmax(min(100%, 17.5rem), 1fr)); gap: 0.75rem; }
 details { padding-inline: 0.75rem; border: 1px solid var(--border); border-radius: var(--radius); background: var(--card); }

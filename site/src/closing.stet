@@ -6,6 +6,7 @@ import ./day { DayNumber }
 import ./game
 import ./ledger
 import ./links
+import ./records
 import ./scores
 import ./summary { Walks }
 import ./weather { clock, hour_count }
@@ -23,6 +24,14 @@ pub view Closing() {
       </hgroup>
       <scores.Scores/>
       <Goals/>
+
+      // Stet's own notice doesn't come back once it's been dismissed.
+      if not game.is_practice and not records.is_latest_saved {
+        <p class="alert warning" role="alert">
+          <Icon name={icons.triangle_alert}/>
+          "This day's record couldn't be saved. This tab will try again when you next close up."
+        </p>
+      }
     </header>
     <div class="panels">
       <chart.Sales hours={game.summaries} sellers={game.sellers}/>

@@ -3,10 +3,48 @@ import storage
 import ./beaches { Beach }
 import ./stars { Record }
 
-live saved = storage.slot("records", Map<Text, Record>())
+const slot_name = "records"
 
-pub fn best_on(beach: Beach) -> Record? { @saved.value.get(beach.name) }
+// A slot whose save has failed holds on to that value, and stops hearing other tabs. So one slot
+// only reads what's really stored, and the other only writes.
+live stored = storage.slot(slot_name, Map<Text, Record>())
+live writer = storage.slot(slot_name, Map<Text, Record>())
 
+// The days that this tab has closed up and couldn't save. It tries them again at each closing.
+var unsaved: List<(Beach, Record)> = []
+
+pub var is_latest_saved = true
+
+pub fn best_on(beach: Beach) -> Record? {
+  var best = @stored.value.get(beach.name)
+  for (closed_at, result) in @unsaved {
+    if closed_at == beach { best = improved(best, result) }
+  }
+
+  best
+}
+
+// The new day goes first, so that an earlier one can't take its room.
 pub fn add(beach: Beach, result: Record) {
-  @saved.change(all => all.get_or_insert(beach.name, Record {}).improve(result))
+  @is_latest_saved = save(beach, result)
+  @unsaved = @unsaved.filter(((closed_at, earlier)) => not save(closed_at, earlier))
+  if not @is_latest_saved { @unsaved.push((beach, result)) }
+}
+
+// Returns whether the stored record is now at least as good as this day.
+fn save(beach: Beach, result: Record) -> Bool {
+  @stored.read_again()
+  var all = copy @stored.value
+  best = improved(all.get(beach.name), result)
+  if all.get(beach.name) == best { return true }
+
+  all[beach.name] = best
+  @writer.set(all)
+  not @writer.has_failed
+}
+
+fn improved(record: Record?, result: Record) -> Record {
+  var best = record else Record {}
+  best.improve(result)
+  best
 }
