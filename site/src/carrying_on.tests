@@ -1,7 +1,8 @@
 import random
 import test_tabs { BrowserTab, css, open_tab, wait }
 import ./playing {
-  await_button, commentary, offers, offers_in_new_tab, place_of, play_day, play_hour, position, roll_to, scores, start_game,
+  await_button, carry_on_from, commentary, offers, offers_in_new_tab, place_of, play_day, play_hour,
+  position, roll_to, scores, start_game,
 }
 
 with test_tabs
@@ -249,6 +250,48 @@ test "a brake that can't be saved isn't taken back either, and the next one is k
   tab.press("space")
   play_hour(tab, 1)
   expect offers_in_new_tab() == ["Pine Spit, day 3, noon"]
+}
+
+// Brakes once with the storage full, in the first hour at the spit or else in the last.
+fn after_failed_brake(is_last_hour: Bool) -> BrowserTab {
+  tab = open_tab(spit)
+  tab.set_frame_rate(4)
+  if is_last_hour { carry_on_from(tab, [22, 9, 11, 13, 15, 14, 9]) }
+  tab.click(if is_last_hour { "Next hour" } else { "Start the day" })
+  await_button(tab, "Brake!")
+  tab.set_storage_full(true)
+  tab.press("space")
+  await_button(tab, if is_last_hour { "Close up" } else { "Next hour" })
+  tab
+}
+
+// Closes up if the day is over, or else leaves, and ends at the menu.
+fn end_game(tab: BrowserTab) {
+  if tab.is_visible("Close up") {
+    tab.click("Close up")
+    tab.click("Choose a beach")
+  } else {
+    leave(tab)
+  }
+}
+
+test "after a brake that couldn't be saved, leaving or closing up spares another tab's game" {
+  set_time_limit(120s)
+  first = after_failed_brake(each(false, true))
+  first.set_storage_full(false)
+  second = start_game("/?beach=cove&day=8")
+  second.press("space")
+  second.close()
+  end_game(first)
+  expect offers_in_new_tab() == ["Gull Cove, day 8, 10 am"]
+  expect offers(first) == ["Gull Cove, day 8, 10 am"]
+}
+
+test "with the storage still full, a game that's been left or closed up isn't offered" {
+  set_time_limit(120s)
+  tab = after_failed_brake(each(false, true))
+  end_game(tab)
+  expect tab.is_visible("Start the day") and offers(tab) == []
 }
 
 test "Carry on has the focus only when the address names its beach and its day" {
