@@ -294,6 +294,53 @@ test "with the storage still full, a game that's been left or closed up isn't of
   expect tab.is_visible("Start the day") and offers(tab) == []
 }
 
+// Brakes in the next hour of this tab's game, or in the first of a new one, and gives that hour.
+fn brake_again(tab: BrowserTab, is_full: Bool) -> Text {
+  tab.set_frame_rate(2)
+  tab.click(if tab.is_visible("Start the day") { "Start the day" } else { "Next hour" })
+  await_button(tab, "Brake!")
+  tab.set_storage_full(is_full)
+  tab.press("space")
+  tab.set_storage_full(false)
+  wait(10s)
+  if tab.is_visible("Dismiss") { tab.click("Dismiss") }
+  wait(1s)
+  tab.texts(css(".conditions strong")).join("")
+}
+
+test "whichever brakes can't be saved, a game is lost only to a later one or by its own tab" {
+  set_time_limit(480s)
+  var rng = random.new(each(1..=4))
+  tabs = [
+    (open_tab(spit), "Pine Spit, day 3"),
+    (open_tab("/?beach=cove&day=8"), "Gull Cove, day 8"),
+  ]
+
+  // What should be offered, and the tab that's still playing that game.
+  var kept = List<Text>(), player: Int? = none
+  for _ in 0..12 {
+    (turn, step) = (rng.below(2), rng.below(6))
+    (tab, title) = tabs[turn]
+    if step < 4 or tab.is_visible("Start the day") {
+      is_full = step % 2 == 0
+      hour = brake_again(tab, is_full)
+      if not is_full { (kept, player) = (["{title}, {hour}"], turn) }
+      if is_full and player == turn { (kept, player) = ([], none) }
+    } else if step == 4 {
+      leave(tab)
+      if player == turn { (kept, player) = ([], none) }
+    } else {
+      tab.reload()
+      if player == turn { player = none }
+    }
+
+    expect offers_in_new_tab() == kept
+    for (either, _) in tabs {
+      if either.is_visible("Start the day") { expect offers(either) == kept }
+    }
+  }
+}
+
 test "Carry on has the focus only when the address names its beach and its day" {
   set_time_limit(120s)
   (address, focused) = each(
