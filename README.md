@@ -96,7 +96,8 @@ like. The heading says "Practice" throughout.
   kept the old page. The game may have gone on or ended since, so "Carry on" is the way back in. A
   practice or a closing screen that the browser has kept comes back as it was.
 - **It never takes back a brake.** If a brake can't be saved, as when the browser's storage is full,
-  the page says so, and nothing is kept until one can be.
+  the page says so, and that game isn't kept until one can be. Any other kept game stays. Once it's
+  dismissed, the notice returns only after a brake has been saved.
 - **Closing up, or confirming "Leave", forgets that game,** but not one that another tab has kept. If
   two tabs play on from the same hour, each has a game of its own from its next brake.
 - **A kept game that can't be read, or couldn't have been played, isn't offered.**

@@ -21,9 +21,10 @@ import ./weather { clock, hour_count }
 // Closing a day is the only way to add to the records.
 claim never uses records.add except [game.close]
 
-// Nothing but a brake replaces the kept game, and nothing but closing up or leaving forgets it.
+// Nothing but a brake replaces the kept game. Nothing forgets it but closing up, leaving, or a
+// brake that can't be saved.
 claim never uses kept.keep except [game.brake]
-claim never uses kept.forget except [game.close, leave]
+claim never uses kept.forget except [game.close, leave, kept.keep]
 
 // Practice never changes a record or the kept game.
 claim before records.add(_, _) { game.is_real() returned true }

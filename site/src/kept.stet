@@ -13,45 +13,47 @@ const slot_name = "game"
 data Game { stamp: Text, beach: Beach, number: DayNumber, parkings: List<Place> }
 Game is Json
 
-live saved = storage.slot<Game?>(slot_name, none)
+// A slot whose save has failed holds on to that value, and stops hearing other tabs. So one slot
+// only reads what's really stored, and the other only writes.
+live stored = storage.slot<Game?>(slot_name, none)
+live writer = storage.slot<Game?>(slot_name, none)
 
 // This is the stamp of what this tab last kept or carried on.
 var own_stamp: Text? = none
 
 // The kept game at the end of its last hour, unless it can't be read or couldn't have been played.
 pub fn offer() -> Day? {
-  game = try @saved.value
+  game = try @stored.value
   if game.parkings.is_empty() { return none }
   day.replay(game.beach, game.number, game.parkings)
 }
 
 // Makes the kept game this tab's own. A tab that has been asleep may not have heard of the newest.
 pub fn take_up() -> Day? {
-  @saved.read_again()
-  @own_stamp = @saved.value?.stamp
+  @stored.read_again()
+  @own_stamp = @stored.value?.stamp
   offer()
 }
 
 // Leaves the kept game for the menu to offer, as it is by now.
 pub fn put_down() {
-  @saved.read_again()
+  @stored.read_again()
   @own_stamp = none
 }
 
 pub fn keep(today: Day) {
   stamp = page.uuid()
-  @saved.set(Game { stamp, beach: today.beach, number: today.number, parkings: today.parkings() })
-  @own_stamp = stamp
+  @writer.set(Game { stamp, beach: today.beach, number: today.number, parkings: today.parkings() })
 
-  // What's still there lacks this brake, so carrying it on would take the brake back.
-  if @saved.has_failed { erase() }
+  // If this game's earlier hours stayed, carrying them on would take this brake back.
+  if @writer.has_failed { forget() } else { @own_stamp = stamp }
 }
 
-// Forgets this tab's game, but not one that another tab has kept since.
+// Forgets this tab's game, but not one that another tab has kept since. Unlike a save, this works
+// when the storage is full.
 pub fn forget() {
-  @saved.read_again()
-  if @saved.value is some(game) and game.stamp == @own_stamp { erase() }
+  @stored.read_again()
+  if @stored.value is some(game) and game.stamp == @own_stamp {
+    _ = Storage.set(:local, slot_name, none)
+  }
 }
-
-// Unlike a save, this works when the storage is full.
-fn erase() { _ = Storage.set(:local, slot_name, none) }
