@@ -40,6 +40,9 @@ the beach takes the height that's left, with all 24 places in view. If there's r
 twice the size, and the tiles take two rows, with the even places below. The notice that a link was
 copied never covers a button. On a laptop, the beach gives up only the height that the menu needs.
 
+Every cell and heading of the closing table can be read in full, in any window from 320 pixels wide.
+In a narrow one each hour is a card, and in a wider one the table may scroll sideways.
+
     stet run --watch    # serves it at http://127.0.0.1:8080
     stet prove          # proves the claims
     stet test           # runs the tests, some of them in Chromium

@@ -10,7 +10,10 @@ Line is fields.Fields
 
 pub view Ledger(hours: List<HourSummary>, sellers: List<Seller>) {
   live lines = List.filled_by(hours.size, hour => Line { hour })
-  live table = data_table.table(@lines, line => "{line.hour}", columns(sellers), is_paged: false)
+
+  // The hours fit on one page. With `is_paged: false`, the columns wouldn't widen to fit their
+  // cells.
+  live table = data_table.table(@lines, line => "{line.hour}", columns(sellers))
 
   <data_table.Table table={@table} label="Hour by hour">
     view cell(line, field) { {cell_text(line.hour, hours[line.hour], field)} }
