@@ -183,3 +183,13 @@ test "whenever the storage is full, every other closing counts, and one that can
     }
   }
 }
+
+test "a record that no day could have earned counts as none, for that beach alone" {
+  set_time_limit(120s)
+  tab = open_tab("/")
+  tab.store(:local, "records", `{"cove":{"stars":99,"cones":-5},"spit":{"stars":2,"cones":342}}`)
+  expect shown_records() == ["0", "2 Best: 342 cones", "0"]
+  close_day(tab, "cove", far_left)
+  expect scores(tab)[0] == "71" and tab.count(css(".earned")) == 0
+  expect shown_records() == ["0 Best: 71 cones", "2 Best: 342 cones", "0"]
+}
