@@ -1,7 +1,7 @@
 // The player's best on each beach, which the browser keeps.
 import storage
 import ./beaches { Beach }
-import ./stars { Record }
+import ./stars { Record, SoundRecord }
 
 const slot_name = "records"
 
@@ -11,12 +11,12 @@ live stored = storage.slot(slot_name, Map<Text, Record>())
 live writer = storage.slot(slot_name, Map<Text, Record>())
 
 // The days that this tab has closed up and couldn't save. It tries them again at each closing.
-var unsaved: List<(Beach, Record)> = []
+var unsaved: List<(Beach, SoundRecord)> = []
 
 pub var is_latest_saved = true
 
-pub fn best_on(beach: Beach) -> Record? {
-  var best = @stored.value.get(beach.name)
+pub fn best_on(beach: Beach) -> SoundRecord? {
+  var best: SoundRecord? = @stored.value.get(beach.name)
   for (closed_at, result) in @unsaved {
     if closed_at == beach { best = improved(best, result) }
   }
@@ -25,14 +25,14 @@ pub fn best_on(beach: Beach) -> Record? {
 }
 
 // The new day goes first, so that an earlier one can't take its room.
-pub fn add(beach: Beach, result: Record) {
+pub fn add(beach: Beach, result: SoundRecord) {
   @is_latest_saved = save(beach, result)
   @unsaved = @unsaved.filter(((closed_at, earlier)) => not save(closed_at, earlier))
   if not @is_latest_saved { @unsaved.push((beach, result)) }
 }
 
 // Returns whether the stored record is now at least as good as this day.
-fn save(beach: Beach, result: Record) -> Bool {
+fn save(beach: Beach, result: SoundRecord) -> Bool {
   @stored.read_again()
   var all = copy @stored.value
   best = improved(all.get(beach.name), result)
@@ -43,8 +43,8 @@ fn save(beach: Beach, result: Record) -> Bool {
   not @writer.has_failed
 }
 
-fn improved(record: Record?, result: Record) -> Record {
-  var best = record else Record {}
+fn improved(record: SoundRecord?, result: SoundRecord) -> SoundRecord {
+  var best: Record = record else Record {}
   best.improve(result)
   best
 }

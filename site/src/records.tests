@@ -193,3 +193,16 @@ test "a record that no day could have earned counts as none, for that beach alon
   expect scores(tab)[0] == "71" and tab.count(css(".earned")) == 0
   expect shown_records() == ["0 Best: 71 cones", "2 Best: 342 cones", "0"]
 }
+
+test "a saved record counts just when it has 0 to 3 stars, and 0 cones or more" {
+  set_time_limit(240s)
+  tab = open_tab("/")
+  for stars in [-1, 0, 3, 4] {
+    for cones in [-1, 0, 500] {
+      saved = "\{\"stars\":{stars},\"cones\":{cones}}"
+      tab.store(:local, "records", `{"cove":{"stars":1,"cones":9},"riviera":` + saved + "}")
+      shown = if stars is 0 | 3 and cones != -1 { "{stars} Best: {cones} cones" } else { "0" }
+      expect records_in(tab) == ["1 Best: 9 cones", "0", shown]
+    }
+  }
+}

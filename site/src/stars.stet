@@ -54,6 +54,10 @@ pub fn goals(hours: [HourSummary], totals: [Int]) -> List<Goal> {
 pub data Record { stars: Int = 0, cones: Int = 0 }
 Record is Json
 
+// A Record is whatever was saved, so that one damaged beach doesn't hide the rest. This is one that
+// counts.
+pub type SoundRecord = Record where 0 <= it.stars <= most and it.cones >= 0
+
 // What a finished day is worth.
 pub fn earned(hours: [HourSummary], totals: [Int]) -> Record {
   claim result.cones == totals[player]
