@@ -123,6 +123,8 @@ like. The heading says "Practice" throughout.
   different days. A day counts once you've closed up, in any tab.
 - **If a record can't be saved,** as when the browser's storage is full, its closing screen says so.
   That tab shows it until a reload, and tries again at each later closing.
+- **A saved record with fewer than 0 cones, or stars outside 0 to 3, counts as none,** for that beach
+  alone.
 - **Pace doesn't count** in a record or a challenge, which are the same at Amble as at Runaway.
 - **No day is promised to be winnable.** On some, even each hour's best place won't outsell a rival.
 

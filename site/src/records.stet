@@ -16,13 +16,16 @@ var unsaved: List<(Beach, SoundRecord)> = []
 pub var is_latest_saved = true
 
 pub fn best_on(beach: Beach) -> SoundRecord? {
-  var best: SoundRecord? = @stored.value.get(beach.name)
+  var best = stored_on(beach)
   for (closed_at, result) in @unsaved {
     if closed_at == beach { best = improved(best, result) }
   }
 
   best
 }
+
+// A record that no day could have earned counts as none.
+fn stored_on(beach: Beach) -> SoundRecord? { SoundRecord.of(try @stored.value.get(beach.name)) }
 
 // The new day goes first, so that an earlier one can't take its room.
 pub fn add(beach: Beach, result: SoundRecord) {
@@ -34,10 +37,10 @@ pub fn add(beach: Beach, result: SoundRecord) {
 // Returns whether the stored record is now at least as good as this day.
 fn save(beach: Beach, result: SoundRecord) -> Bool {
   @stored.read_again()
-  var all = copy @stored.value
-  best = improved(all.get(beach.name), result)
-  if all.get(beach.name) == best { return true }
+  best = improved(stored_on(beach), result)
+  if stored_on(beach) == best { return true }
 
+  var all = copy @stored.value
   all[beach.name] = best
   @writer.set(all)
   not @writer.has_failed
