@@ -5,13 +5,6 @@ parks it for the hour. Your rivals then move to whatever suits them, and everyon
 from the nearest cart. Shade and tide shift the crowd from 10 am to 6 pm, and the closing chart shows
 who sold what, where the carts stood and how far people had to walk.
 
-## An open question
-
-**Where should "Finish as before" park when a rival is in the real day's place?** A changed hour
-changes the replies, so this is common, and the ticket doesn't say. Two carts never share a place, so
-for now you get what pressing the beach there would give: the nearest free place, and of two the
-left. The closing doesn't point it out, though its chart shows where you stood.
-
 ## Playing
 
 Choose one of three beaches and a pace, and start the day. Press Space, the Brake button or the beach
@@ -19,7 +12,8 @@ to park at the pink mark. Each towel has the color of the cart that its owner wo
 colored line shows how far a rival can move. After each hour, tiles show what you would have sold at
 every free place. The best is filled in pink, yours has a dark ring that's tied to your cart, and a
 place that was taken when you braked has that rival's color and initial. M mutes the bells, and ?
-shows the rules.
+shows the rules. During play, Space is the big button wherever the focus is, and Enter presses the
+button that has the focus.
 
 A double press that closes a dialog, or dismisses a notice, does nothing else. For 0.7 s afterward,
 the page ignores the same key, or a press within 50 pixels of the first. Any other press works at once.
@@ -34,11 +28,12 @@ pace. A part that's left out is filled in the same way, with no warning.
 
 The browser keeps your stars, your best sales, your pace, the sound setting and one unfinished game.
 
-During play or practice, the beach and the controls all show without scrolling in any window that's
-at least 320 by 520 pixels, or 560 by 280. On an upright phone the big button is at the bottom, and
-the beach takes the height that's left, with all 24 places in view. If there's room, its figures are
-twice the size, and the tiles take two rows, with the even places below. The notice that a link was
-copied never covers a button. On a laptop, the beach gives up only the height that the menu needs.
+With a mouse and the usual size of text, the beach and the controls of play or practice all show
+without scrolling in any window that's at least 345 by 520 pixels, or 560 by 280. For other screens,
+see [Known limits](#known-limits). On an upright phone the big button is at the bottom, and the beach
+takes the height that's left, with all 24 places in view. If there's room, its figures are twice the
+size, and the tiles take two rows, with the even places below. The notice that a link was copied
+never covers a button. On a laptop, the beach gives up only the height that the menu needs.
 
 Every cell and heading of the closing table can be read in full, in any window from 320 pixels wide.
 In a narrow one each hour is a card, and in a wider one the table may scroll sideways.
@@ -46,6 +41,7 @@ In a narrow one each hour is a card, and in a wider one the table may scroll sid
     stet run --watch    # serves it at http://127.0.0.1:8080
     stet prove          # proves the claims
     stet test           # runs the tests, some of them in Chromium
+    stet test --scripts # runs test/back.py too, which needs Python 3
     stet release        # writes the site to site/dist
 
 The page is written in Stet, whose pages are experimental. It has only been tried in Chromium.
@@ -79,7 +75,7 @@ like. The heading says "Practice" throughout.
   whose replies are still showing, and the mark counts for nothing. The hours that it plays are
   ordinary ones, so if you've changed nothing, you get exactly the real day.
 - **If a rival is in the real day's place,** finishing takes the nearest free one, and of two the
-  left. The next hour aims for the real day's place again.
+  left, with no notice. The next hour aims for the real day's place again.
 - **A practice closes** with the chart and the goals' figures, but no stars and no challenge. If it
   began from a real day's closing, even by way of other practices, it compares its sales with that
   day's. "Replay this day" and "Play a new day" start real games.
@@ -90,17 +86,18 @@ like. The heading says "Practice" throughout.
 ## Carrying on
 
 - **The kept game is the one most recently braked in,** in any tab. An hour is kept from the moment
-  of braking, so starting another day replaces it only at the first brake.
+  of braking, so a new day replaces it at its first brake and no sooner, without asking.
 - **The menu offers "Carry on" at any address,** with that game's beach, day and last hour. It has
   the focus when the address names both that beach and that day.
 - **It returns to the end of that hour,** with the same crowds, carts, sales and stars as if the game
   had never been interrupted. After the eighth hour, "Close up" is still to be pressed.
 - **Back or Forward to a real game in play shows the menu,** as a reload does, even if the browser has
-  kept the old page. The game may have gone on or ended since, so "Carry on" is the way back in. A
-  practice or a closing screen that the browser has kept comes back as it was.
-- **It never takes back a brake.** If a brake can't be saved, as when the browser's storage is full,
-  the page says so, and that game isn't kept until one can be. Any other kept game stays. Once it's
-  dismissed, the notice returns only after a brake has been saved.
+  kept the old page. The game may have gone on or ended since, so "Carry on" is the way back in, and
+  a game that couldn't be saved is lost. A practice or a closing screen comes back as it was, if the
+  browser has kept it.
+- **Carrying on never takes back a brake.** If a brake can't be saved, as when the browser's storage
+  is full, the page says so, and that game isn't kept until one can be. Any other kept game stays.
+  Once it's dismissed, that notice isn't repeated until a save has worked.
 - **Closing up, or confirming "Leave", forgets that game,** but not one that another tab has kept. If
   two tabs play on from the same hour, each has a game of its own from its next brake.
 - **A kept game that can't be read, or couldn't have been played, isn't offered.**
@@ -122,11 +119,22 @@ like. The heading says "Practice" throughout.
 - **A beach's record is the most stars, and the most cones, of any one day.** The two may come from
   different days. A day counts once you've closed up, in any tab.
 - **If a record can't be saved,** as when the browser's storage is full, its closing screen says so.
-  That tab shows it until a reload, and tries again at each later closing.
+  That tab shows it until a reload, and tries again whenever it closes up a real day.
 - **A saved record with fewer than 0 cones, or stars outside 0 to 3, counts as none,** for that beach
-  alone.
+  alone. Records that can't be read at all start afresh, on every beach and with no warning.
 - **Pace doesn't count** in a record or a challenge, which are the same at Amble as at Runaway.
 - **No day is promised to be winnable.** On some, even each hour's best place won't outsell a rival.
+
+## Known limits
+
+- **On the smallest touch screens, play doesn't quite fit.** The buttons run up to about 20 pixels
+  off the bottom, as at 320 by 520, 375 by 548, 390 by 540 and 560 by 280. They can still be pressed.
+- **Under 345 pixels wide,** the longest words about the weather are cut off and the page scrolls
+  sideways, which can push the big button just off the bottom. The Riviera's closing scores spill
+  out of their boxes.
+- **With larger text in the browser,** play may not fit even a laptop's window, and has to be scrolled.
+- **In high contrast,** the chosen beach's name can't be read, and the chart's key and the scores lose
+  their colors, so nothing says which color is whose.
 
 ## What's proved
 
@@ -172,9 +180,9 @@ back your game and your records is only tested.
 Two things are proved of the page itself. (`app.stet`)
 
 - **Only closing up adds to a record, and only a brake keeps a game.** The page asks to forget a game
-  only at closing up or leaving. It does each of these only after checking that the game is real.
-  That this check knows a practice from a real game is only tested, and so is which game is
-  forgotten. A brake that can't be saved also erases the kept game.
+  only at closing up, leaving or braking. It does each of these only after checking that the game is
+  real. That this check knows a practice from a real game is only tested. So is which game is
+  forgotten, and that a brake forgets one only when it can't be saved.
 - **Only "Take back" and "Practice from" reopen an hour.** That a real game refuses "Take back" is
   only tested.
 
@@ -183,7 +191,8 @@ Two things are proved of the page itself. (`app.stet`)
 A beach's carts start in different places, there's a reach for each rival, and an hour's summary
 never has you selling more than your best place would. The page also has to ask about a rival that
 exists, reopen an hour that's been played, try a place that's free, and finish by a real day that has
-all eight hours. Breaking one of these would be a panic.
+all eight hours. A day that it adds to a record has to have 0 to 3 stars, and 0 cones or more.
+Breaking one of these would be a panic.
 
 ## What's only tested
 
@@ -197,9 +206,13 @@ all eight hours. Breaking one of these would be a panic.
 - The chart's count of the people in each lane, its averages, the whole day's walk, and the least
   possible walk, which is compared with trying every set of two, three or four places.
 - The words of the headline, and the saving of records. `records.tests` has a draw, days of few
-  stars, several tabs at once, and storage that can't be read.
+  stars, several tabs at once, damaged records, and drawn closings in two tabs with the storage full
+  for about half of them.
 - Keeping a game. `carrying_on.tests` interrupts a day in every hour, and compares it with one that
-  isn't. It also has several tabs at once, a tab that slept, full storage and damaged saves.
+  isn't. It also has several tabs at once, a tab that slept, damaged saves, and drawn brakes in two
+  tabs with the storage full for about half of them.
+- Back and Forward. A page test's Back always loads the page again, so `test/back.py` drives Chromium
+  itself, and checks that the old page was restored.
 - Practice on the page. `practice.tests` has where the mark starts, which place a press means, taking
   back at every moment of an hour, the comparison with a real day, and what's stored afterward.
   `picture.tests` compares three hours' tries, at every free place, with the plain model. After each
@@ -209,11 +222,14 @@ all eight hours. Breaking one of these would be a panic.
   and what's stored afterward. After each event in any test, only a practice may have a real day
   behind it, and that has to be of the same beach and number. (`game.stet`)
 - That the address follows the day, and the warning about a damaged link (`links.tests`).
-- Double presses, held keys and leaving mid-turn.
+- Double presses, held keys and leaving mid-turn. `double_press.tests` closes the dialogs by mouse,
+  finger and key, over each screen.
+- That the closing table can be read, which `ledger.tests` tries on each beach in 20 windows, by touch
+  and with a mouse.
 - That play and practice fit the window, with "Finish as before" or without, which `layout.tests`
   tries at 122 sizes or more, that play fills 20 upright phones, that a menu with "Carry on" leaves no
   room unused on a laptop, and that the notice of a copied link covers no button in 16 windows. No
-  test has the browser refuse to copy.
+  test has the browser refuse to copy. These windows all have a mouse and the usual size of text.
 
 No test listens to the bells or looks at pixels. The tests know a seller's things by their class, and
 check that the style sheet gives each seller a different color.
@@ -228,7 +244,7 @@ Everything is in site/src.
 | The beaches and their crowds | beaches, weather, crowd |
 | The state | game, settings, records, kept, links |
 | The picture | picture, stage, scenery, carts, people, chalk |
-| The screens | app, menu, dock, scores, commentary, closing, chart, ledger, help, keys, bells |
+| The screens | app, menu, dock, scores, commentary, closing, chart, ledger, help, keys, double_press, bells |
 
 The page uses Stet's look, icons, dialog, tooltips, shortcuts and data table. It leaves out the tabs
 widget, since the chart's three panels are meant to be read side by side, and toasts, since a toast
