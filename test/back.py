@@ -232,11 +232,24 @@ def a_practice_and_a_closing_are_restored_as_they_were(tab):
         assert tab.texts("main") == words
 
 
+def after_back_a_new_days_failed_brake_spares_the_kept_game(tab):
+    carry_on_at_bare_address(tab)
+    tab.go(-1)
+    tab.run("Storage.prototype.setItem = () => { throw new DOMException('', 'QuotaExceededError') }")
+    tab.press("Gull Cove")
+    tab.press("Start the day")
+    tab.press("Brake!")
+    tab.wait_until("button('Dismiss')")
+    tab.visit("/")
+    tab.expect_menu(["Pine Spit, day 3, 10 am"])
+
+
 TESTS = [
     back_takes_back_no_brake,
     back_revives_no_closed_game,
     no_restored_page_is_behind_its_game,
     a_practice_and_a_closing_are_restored_as_they_were,
+    after_back_a_new_days_failed_brake_spares_the_kept_game,
 ]
 
 
