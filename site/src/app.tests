@@ -1,5 +1,5 @@
 import test_tabs { BrowserTab, css, open_tab }
-import ./playing { await_button, commentary, is_inside, play_day, roll_to, start_game }
+import ./helpers { await_button, commentary, is_inside, play_day, roll_to, start_game }
 
 with test_tabs
 

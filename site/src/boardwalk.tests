@@ -1,4 +1,6 @@
-import ./helpers { carts_at }
+pub fn carts_at(places: [Place]) -> Carts {
+  Carts.at(places) else panic("the carts can't park there")
+}
 
 test "carts can't start in the same place, and one cart is no standoff" {
   expect Carts.at([3, 7, 3]) is none

@@ -1,6 +1,6 @@
 import random
 import test_tabs { BrowserTab, css, open_tab, wait }
-import ./playing {
+import ./helpers {
   await_button, carry_on_from, commentary, offers, offers_in_new_tab, place_of, play_day, play_hour,
   position, roll_to, scores, start_game,
 }

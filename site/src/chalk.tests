@@ -1,5 +1,5 @@
 import test_tabs { css, wait }
-import ./playing { await_button, commentary, roll_to, start_game }
+import ./helpers { await_button, commentary, roll_to, start_game }
 
 with test_tabs
 

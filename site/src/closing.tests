@@ -1,5 +1,5 @@
 import test_tabs { BrowserTab, css, wait }
-import ./playing {
+import ./helpers {
   await_button, commentary, number, places_marked, play_day, play_hour, scores, start_game,
 }
 

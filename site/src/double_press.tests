@@ -1,5 +1,5 @@
 import test_tabs { BoundingBox, BrowserTab, css, open_tab, role, wait }
-import ./playing {
+import ./helpers {
   await_button, carry_on_from, close_up, keep_game, marked_place, offers, offers_in_new_tab,
   open_touch_tab, play_day, practice_from, start_game, words_and_controls,
 }

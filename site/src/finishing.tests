@@ -1,5 +1,5 @@
 import test_tabs { BrowserTab, css, wait }
-import ./playing {
+import ./helpers {
   await_button, chosen_hour, closed_real_day, commentary, comparison, marked_place, place_of,
   places_marked, play_day, practice_from, practice_hour, practice_hours, press_beach, scores,
   start_game,

@@ -1,5 +1,5 @@
 import test_tabs { becomes_true, css, role, wait }
-import ./playing {
+import ./helpers {
   await_button, commentary, marked_place, place_of, position, roll_to, scores, start_game,
 }
 

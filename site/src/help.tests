@@ -1,5 +1,5 @@
 import test_tabs { css, role, wait }
-import ./playing {
+import ./helpers {
   closed_real_day, commentary, marked_place, practice_from, practice_hours, start_game,
   start_practice,
 }

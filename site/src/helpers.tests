@@ -1,5 +1,188 @@
-import ./boardwalk { Carts, Place }
+// Steps and readings that the page tests share.
+import test_tabs { BoundingBox, BrowserTab, becomes_true, css, open_blank_tab, open_tab, wait }
 
-pub fn carts_at(places: [Place]) -> Carts {
-  Carts.at(places) else panic("the carts can't park there")
+// Opens a game in which the cart is already rolling.
+pub fn start_game(address: Str = "/?day=3") -> BrowserTab {
+  tab = open_tab(address)
+  tab.set_frame_rate(10)
+  tab.click("Start the day")
+  await_button(tab, "Brake!")
+  tab
+}
+
+// The two numbers in a text such as "translate(96 152)" or "translate: 96px 188px; rotate: 3deg".
+fn translation(text: Str) -> (F64, F64) {
+  after = text.cut_text("translate").1 else panic("there's no translation in {text}")
+  numbers = after
+    .replace("px", " ")
+    .replace("(", " ")
+    .replace(")", " ")
+    .replace(":", " ")
+    .words()
+    .list()
+    .filter_map(word => word.utf8()?.to_float())
+  (numbers[0], numbers[1])
+}
+
+pub fn position(tab: BrowserTab, selector: Str) -> (F64, F64) {
+  translation(tab.attribute(css(selector), "style") else "")
+}
+
+// Places are 48 units apart, and the one that the page calls 1 is at 48.
+pub fn place_of(tab: BrowserTab, seller: Str) -> Int {
+  (position(tab, ".cart.seller-{seller}").0 / 48.0).round().to_int_clamped(0, 99)
+}
+
+pub fn marked_place(tab: BrowserTab) -> Int {
+  (x, _) = translation(tab.attribute(css(".target"), "transform") else "")
+  (x / 48.0).round().to_int_clamped(0, 99)
+}
+
+pub fn roll_to(tab: BrowserTab, place: Int) {
+  expect becomes_true(30s, () => marked_place(tab) == place)
+}
+
+pub fn await_button(tab: BrowserTab, label: Str) {
+  expect becomes_true(15s, () => tab.texts(css("#press")) == [label])
+}
+
+// Plays from a rolling cart to the end of the hour.
+pub fn play_hour(tab: BrowserTab, place: Int) {
+  await_button(tab, "Brake!")
+  roll_to(tab, place)
+  tab.press("space")
+  await_button(tab, "Skip ahead")
+  tab.press("space")
+  wait(1500ms)
+}
+
+// Parks at these places in turn, and closes up.
+pub fn play_day(tab: BrowserTab, places: [Int]) {
+  for place in places {
+    play_hour(tab, place)
+    tab.press("space")
+  }
+
+  wait(1s)
+}
+
+// Opens a practice at 10 am.
+pub fn start_practice(address: Str = "/?beach=spit&day=3") -> BrowserTab {
+  tab = open_tab(address)
+  tab.set_frame_rate(4)
+  tab.click("Practice")
+  wait(500ms)
+  tab
+}
+
+pub fn open_touch_tab(address: Str) -> BrowserTab {
+  tab = open_blank_tab()
+  tab.add_touch_screen()
+  tab.visit(address)
+  tab
+}
+
+// Has the browser keep a game of these parkings on day 3.
+pub fn keep_game(tab: BrowserTab, parkings: [Int], beach: Str = "spit") {
+  places = parkings.map(place => "{place - 1}").join(",")
+  game = `{"stamp":"a","beach":"` + beach + `","number":3,"parkings":[` + places + "]}"
+  tab.store(:local, "game", game)
+}
+
+// Goes from the menu to the end of such a game's last hour.
+pub fn carry_on_from(tab: BrowserTab, parkings: [Int], beach: Str = "spit") {
+  keep_game(tab, parkings, beach: beach)
+  tab.set_frame_rate(4)
+  tab.click("Carry on")
+  wait(500ms)
+}
+
+pub fn close_up(tab: BrowserTab) {
+  tab.click("Close up")
+  wait(1s)
+}
+
+// Carries on a game of these parkings on day 3, and closes up.
+pub fn closed_real_day(parkings: [Int], beach: Str = "spit") -> BrowserTab {
+  tab = open_tab("/?beach={beach}&day=3")
+  carry_on_from(tab, parkings, beach: beach)
+  close_up(tab)
+  tab
+}
+
+pub fn practice_from(tab: BrowserTab, hour: Str) {
+  tab.type("Hour to practice from", hour)
+  tab.click("Practice from")
+  wait(500ms)
+}
+
+// Presses the sand, this many units from the picture's left edge.
+pub fn press_beach(tab: BrowserTab, x: Int) {
+  tab.point_at(css(".stage svg"), F64(x), 560.0)
+  tab.pointer_down()
+  tab.pointer_up()
+}
+
+// Plays from an hour's tries to its review.
+pub fn practice_hour(tab: BrowserTab, place: Int) {
+  press_beach(tab, 48 * place)
+  tab.press("space")
+  wait(700ms)
+  tab.press("space")
+  wait(1500ms)
+}
+
+// Parks at these places in turn, and goes on from the last to the next hour or the closing.
+pub fn practice_hours(tab: BrowserTab, places: [Int]) {
+  for place in places {
+    practice_hour(tab, place)
+    tab.press("space")
+    wait(2s)
+  }
+}
+
+// The game that the menu offers to carry on, if there is one.
+pub fn offers(tab: BrowserTab) -> List<Text> { tab.texts(css(".carry-on small")) }
+
+pub fn offers_in_new_tab() -> List<Text> {
+  tab = open_tab("/")
+  shown = offers(tab)
+  tab.close()
+  shown
+}
+
+// The beach is left out, since the cart rolls on by itself.
+pub fn words_and_controls(tab: BrowserTab) -> List<Text> {
+  tab.screen().lines().map(line => copy line).filter(line => not line.starts_with("(The beach)"))
+}
+
+pub fn commentary(tab: BrowserTab) -> Text { tab.texts(css(".commentary")).join("") }
+
+pub fn scores(tab: BrowserTab) -> List<Text> { tab.texts(css(".scores .total")) }
+
+pub fn comparison(tab: BrowserTab) -> List<Text> { tab.texts(css(".comparison")) }
+
+pub fn chosen_hour(tab: BrowserTab) -> List<Text> {
+  tab.texts(css("option[value='{tab.value("Hour to practice from")}']"))
+}
+
+pub fn is_inside(box: BoundingBox, width: Int, height: Int) -> Bool {
+  box.x >= 0.0
+    and box.x + box.width <= F64(width)
+    and box.y >= 0.0
+    and box.y + box.height <= F64(height)
+}
+
+pub fn number(tab: BrowserTab, selector: Str, attribute: Str) -> F64 {
+  tab.attribute(css(selector), attribute)?.to_float() else panic("{selector} has no {attribute}")
+}
+
+// Reads a place off the chart's axis, which has place 1 at 58 and place 24 at 388.
+pub fn place_at(x: F64) -> Int {
+  (1.0 + (x - 58.0) * 23.0 / 330.0).round().to_int_clamped(0, 99)
+}
+
+// The rows are 40 units high.
+pub fn places_marked(tab: BrowserTab, selector: Str) -> List<Int> {
+  List.filled_by(8, hour => place_at(number(tab, "{selector}[cy='{40 * hour + 20}']", "cx")))
 }

@@ -1,4 +1,4 @@
-import ./helpers { carts_at }
+import ./boardwalk { carts_at }
 import ./market { Lane, line_up }
 import ./model { plain_hindsight, plain_replies, plain_sales }
 

@@ -1,5 +1,5 @@
 import test_tabs { open_tab, wait }
-import ./playing { play_hour, start_game, words_and_controls }
+import ./helpers { play_hour, start_game, words_and_controls }
 
 with test_tabs
 

@@ -1,7 +1,7 @@
 // A brake is timed by eye, so the player has to see the whole beach and the button at once.
 import random
 import test_tabs { BoundingBox, BrowserTab, css, open_tab, wait }
-import ./playing {
+import ./helpers {
   closed_real_day, commentary, is_inside, play_day, play_hour, practice_from, practice_hour,
   press_beach, start_game, start_practice,
 }

@@ -1,5 +1,5 @@
 import test_tabs { BrowserTab, css, open_tab, role }
-import ./playing { carry_on_from, close_up, open_touch_tab }
+import ./helpers { carry_on_from, close_up, open_touch_tab }
 
 with test_tabs
 

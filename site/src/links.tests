@@ -1,6 +1,6 @@
 import random
 import test_tabs { BrowserTab, css, open_tab, role }
-import ./playing { commentary, play_day, position }
+import ./helpers { commentary, play_day, position }
 
 with test_tabs
 

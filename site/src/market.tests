@@ -1,4 +1,4 @@
-import ./helpers { carts_at }
+import ./boardwalk { carts_at }
 
 test "everyone buys once from the nearest cart, and walks 10 m for each lane" {
   // The carts are in front of lanes 20 and 4.

@@ -1,5 +1,5 @@
 import test_tabs { css, open_tab, wait }
-import ./playing { await_button, commentary, marked_place, scores, start_game }
+import ./helpers { await_button, commentary, marked_place, scores, start_game }
 
 with test_tabs
 

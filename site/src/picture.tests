@@ -6,7 +6,7 @@ import ./model {
   plain_choices, plain_hindsight, plain_least_walking, plain_options, plain_replies, plain_reply,
   plain_sales, plain_walks, with_cart_at,
 }
-import ./playing {
+import ./helpers {
   await_button, commentary, number, place_at, place_of, places_marked, position, practice_hours,
   press_beach, roll_to, scores, start_game, start_practice,
 }

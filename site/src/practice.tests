@@ -1,5 +1,5 @@
 import test_tabs { BrowserTab, css, open_tab, role, wait }
-import ./playing {
+import ./helpers {
   await_button, chosen_hour, closed_real_day, commentary, comparison, marked_place, place_of,
   play_day, position, practice_from, practice_hour, practice_hours, press_beach, roll_to, scores,
   start_game, start_practice,

@@ -1,6 +1,6 @@
 import random
 import test_tabs { BrowserTab, css, open_tab }
-import ./playing { carry_on_from, close_up, play_day, play_hour, scores, start_game }
+import ./helpers { carry_on_from, close_up, play_day, play_hour, scores, start_game }
 
 with test_tabs
 

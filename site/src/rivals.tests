@@ -1,4 +1,4 @@
-import ./helpers { carts_at }
+import ./boardwalk { carts_at }
 import ./market { line_up }
 
 test "a rival edges toward the crowd, and no further than it can reach" {

@@ -1,4 +1,4 @@
-import ./helpers { carts_at }
+import ./boardwalk { carts_at }
 import ./hour { Standoff }
 import ./market { Lane, line_up }
 import ./model { plain_least_walking }
