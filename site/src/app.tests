@@ -1,5 +1,7 @@
 import test_tabs { BrowserTab, css, open_tab }
-import ./helpers { await_button, commentary, is_inside, play_day, roll_to, start_game }
+import ./helpers {
+  await_button, commentary, far_left, is_inside, play_day, riviera, roll_to, sellers, start_game,
+}
 
 with test_tabs
 
@@ -14,7 +16,7 @@ test "the hotel's morning shadow leans to the right" {
 test "by 5 pm the shadow is longer, and leans to the left" {
   set_time_limit(120s)
   tab = start_game()
-  play_day(tab, [1, 1, 1, 1, 1, 1, 1])
+  play_day(tab, far_left[..7])
   await_button(tab, "Brake!")
 
   // Its 9.6 rows lean by 1.8 lanes each.
@@ -59,7 +61,7 @@ fn is_in_window(tab: BrowserTab, target: Str, width: Int, height: Int) -> Bool {
 
 test "the beach and the big button fit the window together, on a phone or a laptop" {
   set_time_limit(120s)
-  tab = open_tab("/?beach=riviera&day=3")
+  tab = open_tab(riviera)
   for button in ["Start the day", "Brake!"] {
     for (width, height) in [(375, 700), (800, 370), (768, 1000), (1366, 650)] {
       tab.resize(width, height)
@@ -79,7 +81,7 @@ test "the beach and the big button fit the window together, on a phone or a lapt
 test "in a short window, starting the day doesn't scroll the boardwalk out of sight" {
   set_time_limit(120s)
   (width, height) = each((568, 320), (850, 560))
-  tab = open_tab("/?beach=riviera&day=3")
+  tab = open_tab(riviera)
   tab.resize(width, height)
   tab.click("Start the day")
   expect is_in_window(tab, css(".stage"), width, height)
@@ -88,14 +90,14 @@ test "in a short window, starting the day doesn't scroll the boardwalk out of si
 
 test "a day can be played by touch, and its chart fits a phone" {
   set_time_limit(120s)
-  tab = start_game("/?beach=riviera&day=3")
+  tab = start_game(riviera)
   tab.resize(360, 700)
   roll_to(tab, 2)
   tab.tap("Brake!")
   expect commentary(tab) == "You park at place 2."
   await_button(tab, "Next hour")
   tab.tap("Next hour")
-  play_day(tab, [1, 1, 1, 1, 1, 1, 1])
+  play_day(tab, far_left[..7])
   tab.tap(css("summary"))
   expect not tab.overflows_horizontally(css("html"))
 }
@@ -110,7 +112,7 @@ const style_sheet: [u8] = embed "../style.css"
 
 test "the style sheet gives each seller a color of its own" {
   lines = style_sheet.utf8_lossy().lines().map(line => copy line)
-  colors = ["you", "nonna", "captain", "zippy"].flat_map(
+  colors = sellers.flat_map(
     seller => lines.filter_map(line => copy line.strip_prefix(".seller-{seller} \{ --seller: "))
   )
   expect colors.size == 4 and Set.of(colors).size == 4

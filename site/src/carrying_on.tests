@@ -1,17 +1,11 @@
 import random
 import test_tabs { BrowserTab, css, open_tab, wait }
 import ./helpers {
-  await_button, carry_on_from, commentary, offers, offers_in_new_tab, place_of, play_day, play_hour,
-  position, roll_to, scores, start_game,
+  await_button, carry_on_from, cart_places, commentary, offers, offers_in_new_tab, place_of,
+  play_day, play_hour, position, real_day, roll_to, scores, sellers_in, spit, start_game,
 }
 
 with test_tabs
-
-const spit = "/?beach=spit&day=3"
-
-fn cart_places(tab: BrowserTab) -> List<Int> {
-  ["you", "nonna", "captain"].map(seller => place_of(tab, seller))
-}
 
 test "after a reload, the day carries on from the end of the last hour played" {
   set_time_limit(120s)
@@ -31,7 +25,7 @@ test "after a reload, the day carries on from the end of the last hour played" {
 
 // The address and every word and figure, and then the sea, the carts and some of the towels.
 fn sight(tab: BrowserTab) -> (Text, Text?, List<(F64, F64)>) {
-  carts = ["you", "nonna", "captain", "zippy"][..scores(tab).size].map(it => ".cart.seller-{it}")
+  carts = sellers_in(tab).map(it => ".cart.seller-{it}")
   towels = [1, 19, 56].map(towel => ".towel:nth-child({towel})")
   (
     tab.screen().cut('\n').1 else "",
@@ -67,7 +61,7 @@ test "a day that's interrupted in every hour looks, and ends, just like one that
   steady.click("Start the day")
   var tab = start_game(address)
   for moment in moments {
-    taken = ["nonna", "captain", "zippy"][..scores(tab).size - 1].map(it => place_of(tab, it))
+    taken = cart_places(tab)[1..]
     free = List.filled_by(24, i => i + 1).filter(place => not taken.has(place))
     place = free[rng.below(free.size)]
     play_hour(steady, place)
@@ -101,15 +95,15 @@ test "a brake is kept before any rival has moved" {
 
   wait(1s)
   tab.press("space")
-  play_day(tab, [9, 11, 13, 15, 14, 9, 6])
+  play_day(tab, real_day[1..])
   expect scores(tab) == ["342", "136", "154"] and tab.count(css(".earned")) == 2
 }
 
 test "a day that's played out sets no record until it's carried on and closed up" {
   set_time_limit(120s)
   first = start_game(spit)
-  play_day(first, [22, 9, 11, 13, 15, 14, 9])
-  play_hour(first, 6)
+  play_day(first, real_day[..7])
+  play_hour(first, real_day[7])
   first.close()
 
   tab = open_tab("/")
@@ -256,7 +250,7 @@ test "a brake that can't be saved isn't taken back either, and the next one is k
 fn after_failed_brake(is_last_hour: Bool) -> BrowserTab {
   tab = open_tab(spit)
   tab.set_frame_rate(4)
-  if is_last_hour { carry_on_from(tab, [22, 9, 11, 13, 15, 14, 9]) }
+  if is_last_hour { carry_on_from(tab, real_day[..7]) }
   tab.click(if is_last_hour { "Next hour" } else { "Start the day" })
   await_button(tab, "Brake!")
   tab.set_storage_full(true)

@@ -1,6 +1,7 @@
 import test_tabs { BrowserTab, css, wait }
 import ./helpers {
-  await_button, commentary, number, places_marked, play_day, play_hour, scores, start_game,
+  await_button, commentary, far_left, number, places_marked, play_day, play_hour, scores, spit,
+  start_game,
 }
 
 with test_tabs
@@ -8,7 +9,7 @@ with test_tabs
 // The figures for this day were worked out from its crowds by a separate program, which tries every
 // place and every reply.
 fn losing_day() -> BrowserTab {
-  tab = start_game("/?beach=spit&day=3")
+  tab = start_game(spit)
   play_day(tab, [1, 12, 16, 16, 12, 16, 11, 12])
   tab
 }
@@ -87,7 +88,7 @@ test "the chart outlasts a stray press of Space, and the day can then be played 
 test "a double click on Close up doesn't press the button that takes its place" {
   set_time_limit(120s)
   tab = start_game()
-  play_day(tab, [1, 1, 1, 1, 1, 1, 1])
+  play_day(tab, far_left[..7])
   play_hour(tab, 1)
   tab.click("Close up")
   expect tab.is_disabled("Play a new day") and tab.is_disabled("Replay this day")
@@ -97,7 +98,7 @@ test "a double click on Close up doesn't press the button that takes its place" 
 
 test "a perfect day earns three stars, which outlast a worse day and a reload" {
   set_time_limit(480s)
-  tab = start_game("/?beach=spit&day=3")
+  tab = start_game(spit)
   play_day(tab, [1, 8, 13, 13, 15, 15, 19, 19])
   expect tab.texts(css("h2")) == ["You win by 237 cones!"] and tab.count(css(".earned")) == 3
   tab.click("Play a new day")

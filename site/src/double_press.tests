@@ -1,13 +1,10 @@
 import test_tabs { BoundingBox, BrowserTab, css, open_tab, role, wait }
 import ./helpers {
   await_button, carry_on_from, close_up, keep_game, marked_place, offers, offers_in_new_tab,
-  open_touch_tab, play_day, practice_from, start_game, words_and_controls,
+  open_touch_tab, play_day, practice_from, real_day, spit, start_game, words_and_controls,
 }
 
 with test_tabs
-
-const spit = "/?beach=spit&day=3"
-const real_day: List<Int> = [22, 9, 11, 13, 15, 14, 9, 6]
 
 fn middle(box: BoundingBox) -> (F64, F64) { (box.x + box.width / 2.0, box.y + box.height / 2.0) }
 

@@ -1,13 +1,12 @@
 import test_tabs { BrowserTab, css, wait }
 import ./helpers {
-  await_button, chosen_hour, closed_real_day, commentary, comparison, marked_place, place_of,
-  places_marked, play_day, practice_from, practice_hour, practice_hours, press_beach, scores,
-  start_game,
+  await_button, cart_places, chosen_hour, closed_real_day, commentary, comparison, marked_place,
+  places_marked, play_day, practice_from, practice_hour, practice_hours, press_beach, real_day,
+  scores, start_game,
 }
 
 with test_tabs
 
-const real_day: List<Int> = [22, 9, 11, 13, 15, 14, 9, 6]
 const real_scores: List<Text> = ["342", "136", "154"]
 
 fn practice_of_real_day(hour: Str) -> BrowserTab {
@@ -70,7 +69,7 @@ test "an hour whose replies are showing stays, and the finished hours can be reo
 
   expect chosen_hour(tab) == ["1 pm"]
   tab.click("Practice from")
-  expect ["you", "nonna", "captain"].map(seller => place_of(tab, seller)) == [11, 10, 12]
+  expect cart_places(tab) == [11, 10, 12]
   expect marked_place(tab) == 13
   for _ in 0..3 { tab.press("backspace") }
   expect tab.is_visible("10 am") and marked_place(tab) == 1

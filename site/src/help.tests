@@ -1,6 +1,6 @@
 import test_tabs { css, role, wait }
 import ./helpers {
-  closed_real_day, commentary, marked_place, practice_from, practice_hours, start_game,
+  closed_real_day, commentary, far_left, marked_place, practice_from, practice_hours, start_game,
   start_practice,
 }
 
@@ -41,7 +41,7 @@ test "the help explains practice, whose keys do nothing while it's open" {
 
 test "the help explains Finish as before, and F does nothing while it's open" {
   set_time_limit(120s)
-  tab = closed_real_day([1, 1, 1, 1, 1, 1, 1, 1])
+  tab = closed_real_day(far_left)
   practice_from(tab, "noon")
   tab.press("?")
   expect tab.has_text(role(:dialog), "“Finish as before” parks each hour that's left where you")

@@ -1,5 +1,18 @@
-// Steps and readings that the page tests share.
+// The days, steps and readings that the page tests share. Their names and figures are written out
+// here, and not imported, so that a slip in the page's own can't change them too.
 import test_tabs { BoundingBox, BrowserTab, becomes_true, css, open_blank_tab, open_tab, wait }
+
+pub const spit = "/?beach=spit&day=3"
+pub const riviera = "/?beach=riviera&day=3"
+
+// At `spit`, these parkings sell 342 cones and earn two stars.
+pub const real_day: List<Int> = [22, 9, 11, 13, 15, 14, 9, 6]
+
+// These can be played on day 3 of any beach.
+pub const far_left: List<Int> = [1, 1, 1, 1, 1, 1, 1, 1]
+
+// The sellers as their classes name them, in the order of their turns.
+pub const sellers: List<Text> = ["you", "nonna", "captain", "zippy"]
 
 // Opens a game in which the cart is already rolling.
 pub fn start_game(address: Str = "/?day=3") -> BrowserTab {
@@ -31,6 +44,12 @@ pub fn position(tab: BrowserTab, selector: Str) -> (F64, F64) {
 // Places are 48 units apart, and the one that the page calls 1 is at 48.
 pub fn place_of(tab: BrowserTab, seller: Str) -> Int {
   (position(tab, ".cart.seller-{seller}").0 / 48.0).round().to_int_clamped(0, 99)
+}
+
+pub fn sellers_in(tab: BrowserTab) -> List<Text> { sellers[..scores(tab).size].list() }
+
+pub fn cart_places(tab: BrowserTab) -> List<Int> {
+  sellers_in(tab).map(seller => place_of(tab, seller))
 }
 
 pub fn marked_place(tab: BrowserTab) -> Int {
@@ -67,7 +86,7 @@ pub fn play_day(tab: BrowserTab, places: [Int]) {
 }
 
 // Opens a practice at 10 am.
-pub fn start_practice(address: Str = "/?beach=spit&day=3") -> BrowserTab {
+pub fn start_practice(address: Str = spit) -> BrowserTab {
   tab = open_tab(address)
   tab.set_frame_rate(4)
   tab.click("Practice")

@@ -2,8 +2,8 @@
 import random
 import test_tabs { BoundingBox, BrowserTab, css, open_tab, wait }
 import ./helpers {
-  closed_real_day, commentary, is_inside, play_day, play_hour, practice_from, practice_hour,
-  press_beach, start_game, start_practice,
+  closed_real_day, commentary, far_left, is_inside, play_day, play_hour, practice_from,
+  practice_hour, press_beach, riviera, spit, start_game, start_practice,
 }
 
 with test_tabs
@@ -39,7 +39,7 @@ test "in any window, the beach, the scores and the big button all show without s
   set_time_limit(240s)
 
   // The Riviera has the most scores, and the first hour's review is the longest remark.
-  tab = start_game("/?beach=riviera&day=3")
+  tab = start_game(riviera)
   if each(false, true) {
     play_hour(tab, 8)
     expect commentary(tab).starts_with("You sold 16 cones. Perfect!")
@@ -50,8 +50,8 @@ test "in any window, the beach, the scores and the big button all show without s
 }
 
 fn closed_day() -> BrowserTab {
-  tab = start_game("/?beach=spit&day=3")
-  play_day(tab, [1, 1, 1, 1, 1, 1, 1, 1])
+  tab = start_game(spit)
+  play_day(tab, far_left)
   tab
 }
 
@@ -104,7 +104,7 @@ fn is_at_bottom(box: BoundingBox, height: Int) -> Bool {
 
 test "on a tall phone, the beach has half the height, and the big button is at the bottom" {
   set_time_limit(120s)
-  tab = start_game("/?beach=spit&day=3")
+  tab = start_game(spit)
   tab.resize(390, 844)
   play_hour(tab, 12)
   expect tab.bounding_box(css(".stage svg")).height >= 422.0
@@ -172,12 +172,12 @@ fn expect_every_window_fits(tab: BrowserTab, button_count: Int, is_parked: Bool)
 
 test "practice fits every window that play does" {
   set_time_limit(480s)
-  expect_every_window_fits(start_practice("/?beach=riviera&day=3"), 4, each(false, true))
+  expect_every_window_fits(start_practice(riviera), 4, each(false, true))
 }
 
 test "so does a practice that can be finished as before, with its big button at a phone's bottom" {
   set_time_limit(480s)
-  tab = closed_real_day([1, 1, 1, 1, 1, 1, 1, 1], beach: "riviera")
+  tab = closed_real_day(far_left, beach: "riviera")
   practice_from(tab, "10 am")
   expect_every_window_fits(tab, 5, each(false, true))
 
@@ -191,7 +191,7 @@ test "any upright phone is filled, and its figures are large and clear of each o
   set_time_limit(240s)
 
   // Nonna parks right beside the player here, so their bubbles are as close as they can be.
-  tab = start_game("/?beach=riviera&day=3")
+  tab = start_game(riviera)
   play_hour(tab, 8)
   expect phones().filter(((width, height)) => not is_easy_to_read(tab, width, height)) == []
 }

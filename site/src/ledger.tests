@@ -1,9 +1,7 @@
 import test_tabs { BrowserTab, css, open_tab, role }
-import ./helpers { carry_on_from, close_up, open_touch_tab }
+import ./helpers { carry_on_from, close_up, open_touch_tab, real_day }
 
 with test_tabs
-
-const real_day: List<Int> = [22, 9, 11, 13, 15, 14, 9, 6]
 
 fn open_table(tab: BrowserTab, beach: Str, parkings: [Int]) {
   carry_on_from(tab, parkings, beach: beach)

@@ -1,6 +1,6 @@
 import random
 import test_tabs { BrowserTab, css, open_tab, role }
-import ./helpers { commentary, play_day, position }
+import ./helpers { commentary, far_left, play_day, position }
 
 with test_tabs
 
@@ -20,7 +20,7 @@ test "after a new day is dealt, the address opens that day and not the old one" 
   tab.visit("/?beach=spit&day=3")
   tab.set_frame_rate(10)
   tab.click("Start the day")
-  play_day(tab, [1, 1, 1, 1, 1, 1, 1, 1])
+  play_day(tab, far_left)
   tab.click("Play a new day")
   number = announced_day(tab)
   expect number != 3 and tab.address() == "/?beach=spit&day={number}"

@@ -8,12 +8,11 @@ import ./model {
 }
 import ./helpers {
   await_button, commentary, number, place_at, place_of, places_marked, position, practice_hours,
-  press_beach, roll_to, scores, start_game, start_practice,
+  press_beach, roll_to, scores, sellers, start_game, start_practice,
 }
 
 with test_tabs
 
-const sellers: List<Text> = ["you", "nonna", "captain", "zippy"]
 const titles: List<Text> = ["You", "Nonna Pia", "Captain Cone", "Zippy"]
 const reaches: List<Int> = [3, 2, 5]
 const clocks: List<Text> = ["10 am", "11 am", "noon", "1 pm", "2 pm", "3 pm", "4 pm", "5 pm"]

@@ -1,25 +1,15 @@
 import test_tabs { BrowserTab, css, open_tab, role, wait }
 import ./helpers {
-  await_button, chosen_hour, closed_real_day, commentary, comparison, marked_place, place_of,
-  play_day, position, practice_from, practice_hour, practice_hours, press_beach, roll_to, scores,
-  start_game, start_practice,
+  await_button, cart_places, chosen_hour, closed_real_day, commentary, comparison, marked_place,
+  place_of, play_day, position, practice_from, practice_hour, practice_hours, press_beach, real_day,
+  riviera, roll_to, scores, sellers_in, spit, start_game, start_practice,
 }
 
 with test_tabs
 
-const spit = "/?beach=spit&day=3"
-const riviera = "/?beach=riviera&day=3"
-const real_day: List<Int> = [22, 9, 11, 13, 15, 14, 9, 6]
-
-fn sellers(tab: BrowserTab) -> List<Text> {
-  ["you", "nonna", "captain", "zippy"][..scores(tab).size].map(seller => copy seller)
-}
-
-fn cart_places(tab: BrowserTab) -> List<Int> { sellers(tab).map(seller => place_of(tab, seller)) }
-
 // Where each rival would be: at its outline, or if it has none, where it stands.
 fn replies(tab: BrowserTab) -> List<Int> {
-  sellers(tab)[1..].map(seller => {
+  sellers_in(tab)[1..].map(seller => {
     outline = ".reply.seller-{seller} .outline"
     if tab.count(css(outline)) == 0 { return place_of(tab, seller) }
     (position(tab, outline).0 / 48.0).round().to_int_clamped(0, 99)
@@ -29,7 +19,7 @@ fn replies(tab: BrowserTab) -> List<Int> {
 fn bubbles(tab: BrowserTab) -> List<Text> { tab.texts(css(".bubble")) }
 
 fn towels(tab: BrowserTab) -> List<Int> {
-  sellers(tab).map(seller => tab.count(css(".towel.seller-{seller}")))
+  sellers_in(tab).map(seller => tab.count(css(".towel.seller-{seller}")))
 }
 
 fn says_practice(tab: BrowserTab) -> Bool { tab.texts(css("h1")) == ["Practice"] }

@@ -1,10 +1,10 @@
 import random
 import test_tabs { BrowserTab, css, open_tab }
-import ./helpers { carry_on_from, close_up, play_day, play_hour, scores, start_game }
+import ./helpers {
+  carry_on_from, close_up, far_left, play_day, play_hour, real_day, scores, spit, start_game,
+}
 
 with test_tabs
-
-const spit = "/?beach=spit&day=3"
 
 // Each beach's stars and its best sales, as this tab's menu shows them.
 fn records_in(tab: BrowserTab) -> List<Text> {
@@ -42,7 +42,7 @@ test "a record has the stars of the best single day, and not those of several" {
   expect goals_met([24, 8, 11, 23, 6, 13, 5, 10]) == ["Outsell every rival (234 to 222)"]
   expect shown_records() == ["0", "1 Best: 234 cones", "0"]
 
-  expect goals_met([22, 9, 11, 13, 15, 14, 9, 6])
+  expect goals_met(real_day)
     == ["Outsell every rival (342 to 154)", "Sell 85% of what you could have (88%)"]
   expect shown_records() == ["0", "2 Best: 342 cones", "0"]
 }
@@ -67,9 +67,9 @@ fn ready_to_close(address: Str, places: [Int]) -> BrowserTab {
 
 test "tabs that are playing at the same time don't lose each other's records" {
   set_time_limit(240s)
-  better = ready_to_close(spit, [22, 9, 11, 13, 15, 14, 9, 6])
+  better = ready_to_close(spit, real_day)
   worse = ready_to_close(spit, [24, 8, 11, 23, 6, 13, 5, 10])
-  cove = ready_to_close("/?day=3", [1, 1, 1, 1, 1, 1, 1, 1])
+  cove = ready_to_close("/?day=3", far_left)
   for tab in [better, cove, worse] { tab.click("Close up") }
 
   stars = cove.count(css(".earned"))
@@ -78,7 +78,7 @@ test "tabs that are playing at the same time don't lose each other's records" {
 
 test "a day that's left before closing sets no record" {
   set_time_limit(120s)
-  tab = ready_to_close(spit, [22, 9, 11, 13, 15, 14, 9, 6])
+  tab = ready_to_close(spit, real_day)
   tab.click("Choose a beach")
   tab.click("Leave")
   expect shown_records() == ["0", "0", "0"]
@@ -93,9 +93,6 @@ test "records that can't be read count as none, and the next day is still saved"
   _ = goals_met([24, 8, 11, 23, 6, 13, 5, 10])
   expect shown_records() == ["0", "1 Best: 234 cones", "0"]
 }
-
-const real_day: List<Int> = [22, 9, 11, 13, 15, 14, 9, 6]
-const far_left: List<Int> = [1, 1, 1, 1, 1, 1, 1, 1]
 
 // Goes from the menu to the closing of such a day, which is the only time that the storage is full.
 fn close_day(tab: BrowserTab, beach: Str, parkings: [Int], is_full: Bool = false) {
