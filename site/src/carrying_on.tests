@@ -1,8 +1,9 @@
 import random
 import test_tabs { BrowserTab, css, open_tab, wait }
 import ./helpers {
-  await_button, carry_on_from, cart_places, commentary, offers, offers_in_new_tab, place_of,
-  play_day, play_hour, position, real_day, roll_to, scores, sellers_in, spit, start_game,
+  await_button, carry_on_from, cart_places, commentary, far_left, keep_game, offers,
+  offers_in_new_tab, park_until, place_of, play_day, play_hour, real_day, roll_to, scores, sight,
+  spit, start_game,
 }
 
 with test_tabs
@@ -23,30 +24,6 @@ test "after a reload, the day carries on from the end of the last hour played" {
   expect tab.attribute(css(".taken.seller-captain"), "transform") == "translate({16 * 48} 196)"
 }
 
-// The address and every word and figure, and then the sea, the carts and some of the towels.
-fn sight(tab: BrowserTab) -> (Text, Text?, List<(F64, F64)>) {
-  carts = sellers_in(tab).map(it => ".cart.seller-{it}")
-  towels = [1, 19, 56].map(towel => ".towel:nth-child({towel})")
-  (
-    tab.screen().cut('\n').1 else "",
-    tab.attribute(css(".sea"), "d"),
-    (carts + towels).map(selector => position(tab, selector)),
-  )
-}
-
-// Brakes, and plays on until the big button says this.
-fn brake_until(tab: BrowserTab, place: Int, button: Str) {
-  await_button(tab, "Brake!")
-  roll_to(tab, place)
-  tab.press("space")
-  if button is "Get ready…" | "Brake!" {
-    await_button(tab, "Next hour")
-    tab.press("space")
-  }
-
-  await_button(tab, button)
-}
-
 // What the big button says at each hour's interruption.
 const moments: List<Text> = [
   "Braking…", "Skip ahead", "Selling…", "Next hour", "Get ready…", "Brake!", "Braking…", "Close up",
@@ -65,7 +42,9 @@ test "a day that's interrupted in every hour looks, and ends, just like one that
     free = List.filled_by(24, i => i + 1).filter(place => not taken.has(place))
     place = free[rng.below(free.size)]
     play_hour(steady, place)
-    brake_until(tab, place, moment)
+    await_button(tab, "Brake!")
+    roll_to(tab, place)
+    park_until(tab, moment)
     if rng.below(2) == 0 {
       tab.reload()
     } else {
@@ -88,7 +67,8 @@ test "a day that's interrupted in every hour looks, and ends, just like one that
 test "a brake is kept before any rival has moved" {
   set_time_limit(120s)
   tab = start_game(spit)
-  brake_until(tab, 22, "Braking…")
+  roll_to(tab, 22)
+  park_until(tab, "Braking…")
   tab.reload()
   tab.click("Carry on")
   expect cart_places(tab) == [22, 11, 17] and scores(tab) == ["10", "32", "14"]
@@ -209,24 +189,19 @@ test "leaving a game that was carried on forgets it, but only once that's confir
   expect offers_in_new_tab() == []
 }
 
-// A kept game at the cove, as another tab would have saved it.
-fn cove_game(parkings: Str) -> Text {
-  `{"stamp":"other","beach":"cove","number":8,"parkings":[` + parkings + `]}`
-}
-
 test "closing up doesn't forget a game that was kept while this tab slept" {
   set_time_limit(120s)
-  open_tab("/").store(:local, "game", cove_game("0,0,0,0,0,0,0,0").replace("other", "own"))
+  keep_game(open_tab("/"), far_left, beach: "cove", day: 8)
   tab = carried_on()
-  tab.store(:local, "game", cove_game("0,0"), is_heard: false)
+  keep_game(tab, [1, 1], beach: "cove", day: 8, stamp: "other", is_heard: false)
   tab.click("Close up")
   expect tab.is_visible("Replay this day") and offers_in_new_tab() == ["Gull Cove, day 8, 11 am"]
 }
 
 test "a menu that missed a brake doesn't take it back" {
   tab = open_tab("/")
-  tab.store(:local, "game", cove_game("0"))
-  tab.store(:local, "game", cove_game("0,4"), is_heard: false)
+  keep_game(tab, [1], beach: "cove", day: 8)
+  keep_game(tab, [1, 5], beach: "cove", day: 8, is_heard: false)
   tab.click("Carry on")
   expect tab.is_visible("11 am") and place_of(tab, "you") == 5
 }
@@ -346,7 +321,7 @@ test "Carry on has the focus only when the address names its beach and its day" 
     ("/", "Start the day"),
   )
   tab = open_tab(address)
-  tab.store(:local, "game", cove_game("0"))
+  keep_game(tab, [1], beach: "cove", day: 8)
   tab.reload()
   expect offers(tab) == ["Gull Cove, day 8, 10 am"] and tab.is_focused(focused)
   tab.press_in("Another day", "enter")
@@ -355,7 +330,7 @@ test "Carry on has the focus only when the address names its beach and its day" 
 
 test "a double press of Carry on stays at the end of the hour" {
   tab = open_tab("/?beach=cove&day=8")
-  tab.store(:local, "game", cove_game("0"))
+  keep_game(tab, [1], beach: "cove", day: 8)
   tab.reload()
   tab.press("space")
   tab.press("space")

@@ -1,8 +1,8 @@
 import test_tabs { BrowserTab, css, wait }
 import ./helpers {
   await_button, cart_places, chosen_hour, closed_real_day, commentary, comparison, marked_place,
-  places_marked, play_day, practice_from, practice_hour, practice_hours, press_beach, real_day,
-  scores, start_game,
+  park_until, places_marked, play_day, practice_from, practice_hour, practice_hours, press_beach,
+  real_day, scores, start_game,
 }
 
 with test_tabs
@@ -134,13 +134,7 @@ test "finishing works at every moment of an hour, and nothing goes on behind the
   for button in ["Parking…", "Skip ahead", "Selling…", "Next hour", "Get ready…", "Park"] {
     practice_from(tab, "noon")
     press_beach(tab, 48 * 13)
-    tab.press("space")
-    if button is "Get ready…" | "Park" {
-      await_button(tab, "Next hour")
-      tab.press("space")
-    }
-
-    await_button(tab, button)
+    park_until(tab, button)
     tab.click("Finish as before")
     wait(6s)
     expect tab.count(css(".closing")) == 1 and scores(tab) == ["352", "126", "154"]

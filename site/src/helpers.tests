@@ -57,6 +57,48 @@ pub fn marked_place(tab: BrowserTab) -> Int {
   (x / 48.0).round().to_int_clamped(0, 99)
 }
 
+pub fn mark_if_shown(tab: BrowserTab) -> Int? {
+  if tab.count(css(".target")) == 0 { none } else { marked_place(tab) }
+}
+
+// Where each rival would be: at its outline, or if it has none, where it stands.
+pub fn replies(tab: BrowserTab) -> List<Int> {
+  sellers_in(tab)[1..].map(seller => {
+    outline = ".reply.seller-{seller} .outline"
+    if tab.count(css(outline)) == 0 { return place_of(tab, seller) }
+    (position(tab, outline).0 / 48.0).round().to_int_clamped(0, 99)
+  })
+}
+
+pub fn towels(tab: BrowserTab) -> List<Int> {
+  sellers_in(tab).map(seller => tab.count(css(".towel.seller-{seller}")))
+}
+
+pub data Sight {
+  screen: Text,
+  sea: Text?,
+  mark: Int?,
+  replies: List<Int>,
+  towels: List<Int>,
+  positions: List<(F64, F64)>,
+}
+
+// Enough to tell any two moments of play apart. The screen has the address and every word and
+// figure, and the positions are those of the carts, and of a few towels and their owners.
+pub fn sight(tab: BrowserTab) -> Sight {
+  things = sellers_in(tab).map(seller => ".cart.seller-{seller}")
+    + [1, 19, 56].map(towel => ".towel:nth-child({towel})")
+    + [1, 19, 56].map(person => ".person:nth-child({person})")
+  Sight {
+    screen: tab.screen(),
+    sea: tab.attribute(css(".sea"), "d"),
+    mark: mark_if_shown(tab),
+    replies: replies(tab),
+    towels: towels(tab),
+    positions: things.map(selector => position(tab, selector)),
+  }
+}
+
 pub fn roll_to(tab: BrowserTab, place: Int) {
   expect becomes_true(30s, () => marked_place(tab) == place)
 }
@@ -65,12 +107,22 @@ pub fn await_button(tab: BrowserTab, label: Str) {
   expect becomes_true(15s, () => tab.texts(css("#press")) == [label])
 }
 
+// Parks at the mark, and plays on until the big button says this, if need be into the next hour.
+pub fn park_until(tab: BrowserTab, label: Str) {
+  tab.press("space")
+  if label is "Get ready…" | "Brake!" | "Park" {
+    await_button(tab, "Next hour")
+    tab.press("space")
+  }
+
+  await_button(tab, label)
+}
+
 // Plays from a rolling cart to the end of the hour.
 pub fn play_hour(tab: BrowserTab, place: Int) {
   await_button(tab, "Brake!")
   roll_to(tab, place)
-  tab.press("space")
-  await_button(tab, "Skip ahead")
+  park_until(tab, "Skip ahead")
   tab.press("space")
   wait(1500ms)
 }
@@ -101,11 +153,19 @@ pub fn open_touch_tab(address: Str) -> BrowserTab {
   tab
 }
 
-// Has the browser keep a game of these parkings on day 3.
-pub fn keep_game(tab: BrowserTab, parkings: [Int], beach: Str = "spit") {
+// Has the browser keep a game of these parkings, as another tab would. A tab that's asleep doesn't
+// hear of it.
+pub fn keep_game(
+  tab: BrowserTab,
+  parkings: [Int],
+  beach: Str = "spit",
+  day: Int = 3,
+  stamp: Str = "a",
+  is_heard: Bool = true,
+) {
   places = parkings.map(place => "{place - 1}").join(",")
-  game = `{"stamp":"a","beach":"` + beach + `","number":3,"parkings":[` + places + "]}"
-  tab.store(:local, "game", game)
+  game = "\{\"stamp\":\"{stamp}\",\"beach\":\"{beach}\",\"number\":{day},\"parkings\":[{places}]}"
+  tab.store(:local, "game", game, is_heard: is_heard)
 }
 
 // Goes from the menu to the end of such a game's last hour.

@@ -1,26 +1,14 @@
 import test_tabs { BrowserTab, css, open_tab, role, wait }
 import ./helpers {
-  await_button, cart_places, chosen_hour, closed_real_day, commentary, comparison, marked_place,
-  place_of, play_day, position, practice_from, practice_hour, practice_hours, press_beach, real_day,
-  riviera, roll_to, scores, sellers_in, spit, start_game, start_practice,
+  await_button, cart_places, chosen_hour, closed_real_day, commentary, comparison, mark_if_shown,
+  marked_place, offers, park_until, play_day, practice_from, practice_hour, practice_hours,
+  press_beach, real_day, replies, riviera, roll_to, scores, sight, spit, start_game, start_practice,
+  towels,
 }
 
 with test_tabs
 
-// Where each rival would be: at its outline, or if it has none, where it stands.
-fn replies(tab: BrowserTab) -> List<Int> {
-  sellers_in(tab)[1..].map(seller => {
-    outline = ".reply.seller-{seller} .outline"
-    if tab.count(css(outline)) == 0 { return place_of(tab, seller) }
-    (position(tab, outline).0 / 48.0).round().to_int_clamped(0, 99)
-  })
-}
-
 fn bubbles(tab: BrowserTab) -> List<Text> { tab.texts(css(".bubble")) }
-
-fn towels(tab: BrowserTab) -> List<Int> {
-  sellers_in(tab).map(seller => tab.count(css(".towel.seller-{seller}")))
-}
 
 fn says_practice(tab: BrowserTab) -> Bool { tab.texts(css("h1")) == ["Practice"] }
 
@@ -120,18 +108,6 @@ test "once the cart has parked, the mark is gone until the next hour, and starts
   expect marked_place(tab) == 12 and tab.is_visible("11 am") and says_practice(tab)
 }
 
-// Every word and figure, the sea, the mark, and where the carts and some of the people are.
-fn sight(tab: BrowserTab) -> (Text, Text?, Int, List<Int>, List<Int>, List<(F64, F64)>) {
-  (
-    tab.screen(),
-    tab.attribute(css(".sea"), "d"),
-    marked_place(tab),
-    cart_places(tab) + replies(tab),
-    towels(tab),
-    [1, 19, 56].map(person => position(tab, ".person:nth-child({person})")),
-  )
-}
-
 test "parkings are taken back an hour at a time, as far as 10 am" {
   set_time_limit(240s)
   tab = start_practice()
@@ -176,13 +152,7 @@ test "whenever a parking is taken back, the day is as it was before it, and stay
   press_beach(tab, 48 * 3)
   before = sight(tab)
   for button in ["Parking…", "Skip ahead", "Selling…", "Next hour", "Get ready…", "Park"] {
-    tab.press("space")
-    if button is "Get ready…" | "Park" {
-      await_button(tab, "Next hour")
-      tab.press("space")
-    }
-
-    await_button(tab, button)
+    park_until(tab, button)
 
     // A key that's held down takes back one parking, and not the one before it.
     tab.key_down("backspace")
@@ -231,7 +201,7 @@ test "a practice earns nothing, and leaves the kept game as it was" {
   expect tab.stored(:local, "game") == kept and tab.stored(:local, "records") is none
   expect tab.attribute("Pine Spit", "aria-pressed") == "true" and tab.is_visible("Day 3")
   expect tab.texts(css(".record")) == ["", "", ""]
-  expect tab.texts(css(".carry-on small")) == ["Pine Spit, day 3, 10 am"]
+  expect offers(tab) == ["Pine Spit, day 3, 10 am"]
   tab.click("Carry on")
   expect cart_places(tab) == [12, 11, 16] and scores(tab) == ["5", "27", "24"]
 }
@@ -254,17 +224,13 @@ test "leaving a practice asks nothing, and a reload opens the menu at its beach 
 // Presses each of practice's keys, none of which may change what the page says.
 fn expect_dead_keys(tab: BrowserTab) {
   for key in ["left", "right", "backspace"] {
-    before = (commentary(tab), marked_places(tab), cart_places(tab), scores(tab))
+    before = (commentary(tab), mark_if_shown(tab), cart_places(tab), scores(tab))
     tab.press(key)
-    expect (commentary(tab), marked_places(tab), cart_places(tab), scores(tab)) == before
+    expect (commentary(tab), mark_if_shown(tab), cart_places(tab), scores(tab)) == before
   }
 
   expect not tab.has_text(css("body"), "Practice") and not tab.is_visible("Take back")
   expect tab.count(css(".reply")) == 0
-}
-
-fn marked_places(tab: BrowserTab) -> List<Int> {
-  if tab.count(css(".target")) == 0 { [] } else { [marked_place(tab)] }
 }
 
 test "a real day is practiced from its weakest hour, and each practice is compared with it" {
@@ -307,7 +273,7 @@ test "a real day is practiced from its weakest hour, and each practice is compar
   tab.reload()
   expect tab.stored(:local, "records") == record and tab.count(css(".earned")) == 2
   expect tab.texts(css(".record")) == ["", "Best: 342 cones", ""]
-  expect tab.texts(css(".carry-on small")) == ["Pine Spit, day 3, 10 am"]
+  expect offers(tab) == ["Pine Spit, day 3, 10 am"]
 }
 
 test "a practice can sell fewer than the real day, or the same, and take back its hours" {
@@ -354,7 +320,7 @@ test "a perfect day suggests 10 am, and practicing it leaves another tab's game 
   practice_from(tab, "noon")
   tab.click("Choose a beach")
   expect kept is not none and tab.stored(:local, "game") == kept
-  expect tab.texts(css(".carry-on small")) == ["The Riviera, day 3, 10 am"]
+  expect offers(tab) == ["The Riviera, day 3, 10 am"]
 }
 
 test "random use of a practice breaks nothing" {
