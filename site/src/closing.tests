@@ -1,6 +1,6 @@
 import test_tabs { BrowserTab, css, wait }
 import ./helpers {
-  await_button, commentary, far_left, number, places_marked, play_day, play_hour, scores, spit,
+  await_button, charted_places, commentary, far_left, number, play_day, play_hour, scores, spit,
   start_game,
 }
 
@@ -26,10 +26,10 @@ fn expect_sales(tab: BrowserTab) {
 }
 
 fn expect_positions(tab: BrowserTab) {
-  expect places_marked(tab, ".parked.seller-you") == [1, 12, 16, 16, 12, 16, 11, 12]
-  expect places_marked(tab, ".parked.seller-nonna") == [11, 11, 13, 11, 13, 15, 13, 11]
-  expect places_marked(tab, ".parked.seller-captain") == [16, 14, 12, 10, 10, 12, 14, 14]
-  expect places_marked(tab, "circle.best") == [1, 8, 16, 16, 14, 16, 11, 10]
+  expect charted_places(tab, ".parked.seller-you") == [1, 12, 16, 16, 12, 16, 11, 12]
+  expect charted_places(tab, ".parked.seller-nonna") == [11, 11, 13, 11, 13, 15, 13, 11]
+  expect charted_places(tab, ".parked.seller-captain") == [16, 14, 12, 10, 10, 12, 14, 14]
+  expect charted_places(tab, "circle.best") == [1, 8, 16, 16, 14, 16, 11, 10]
   trail = tab.attribute(css(".trail.seller-captain"), "points") else ""
   expect trail.starts_with("273.2,20 244.5,60 215.8,100 ")
 

@@ -1,7 +1,7 @@
 import test_tabs { BoundingBox, BrowserTab, css, open_tab, role, wait }
 import ./helpers {
-  await_button, carry_on_from, close_up, keep_game, marked_place, offers, offers_in_new_tab,
-  open_touch_tab, play_day, practice_from, real_day, spit, start_game, words_and_controls,
+  await_button, carry_on_from, keep_game, marked_place, offers, offers_in_new_tab, open_touch_tab,
+  play_day, practice_from, real_day, skip_to_closing, spit, start_game, words_and_controls,
 }
 
 with test_tabs
@@ -69,8 +69,7 @@ test "nor does it do anything in a practice" {
   set_time_limit(120s)
   (width, height) = each((390, 844), (844, 390))
   tab = open_touch_tab(spit)
-  carry_on_from(tab, real_day)
-  close_up(tab)
+  skip_to_closing(tab, real_day)
   practice_from(tab, "noon")
   tab.resize(width, height)
   before = words_and_controls(tab)
@@ -86,10 +85,7 @@ fn open_screen(screen: Screen, is_touch: Bool) -> BrowserTab {
   match screen {
     :menu => keep_game(tab, [22])
     :rolling | :reviewing => carry_on_from(tab, [22])
-    :trying | :closing => {
-      carry_on_from(tab, real_day)
-      close_up(tab)
-    }
+    :trying | :closing => skip_to_closing(tab, real_day)
   }
 
   tab.set_frame_rate(2)

@@ -1,8 +1,8 @@
-import test_tabs { BrowserTab, css, wait }
+import test_tabs { BrowserTab, css, open_tab, wait }
 import ./helpers {
-  await_button, cart_places, chosen_hour, closed_real_day, commentary, comparison, marked_place,
-  park_until, places_marked, play_day, practice_from, practice_hour, practice_hours, press_beach,
-  real_day, scores, start_game,
+  await_button, cart_places, charted_places, chosen_hour, commentary, comparison, marked_place,
+  park_until, play_day, practice_from, practice_hour, practice_hours, press_beach, real_day, scores,
+  skip_to_closing, spit, start_game,
 }
 
 with test_tabs
@@ -10,7 +10,8 @@ with test_tabs
 const real_scores: List<Text> = ["342", "136", "154"]
 
 fn practice_of_real_day(hour: Str) -> BrowserTab {
-  tab = closed_real_day(real_day)
+  tab = open_tab(spit)
+  skip_to_closing(tab, real_day)
   expect scores(tab) == real_scores
   practice_from(tab, hour)
   tab
@@ -22,8 +23,6 @@ fn finish(tab: BrowserTab) {
   expect tab.count(css(".closing")) == 1
   wait(1s)
 }
-
-fn charted_places(tab: BrowserTab) -> List<Int> { places_marked(tab, ".parked.seller-you") }
 
 test "finishing with nothing parked gives the real day, wherever the mark is" {
   set_time_limit(120s)
@@ -130,7 +129,8 @@ test "with every hour parked it just closes up, and only a real day's practice c
 
 test "finishing works at every moment of an hour, and nothing goes on behind the closing" {
   set_time_limit(240s)
-  tab = closed_real_day(real_day)
+  tab = open_tab(spit)
+  skip_to_closing(tab, real_day)
   for button in ["Parking…", "Skip ahead", "Selling…", "Next hour", "Get ready…", "Park"] {
     practice_from(tab, "noon")
     press_beach(tab, 48 * 13)

@@ -1,7 +1,7 @@
-import test_tabs { css, role, wait }
+import test_tabs { css, open_tab, role, wait }
 import ./helpers {
-  closed_real_day, commentary, far_left, marked_place, practice_from, practice_hours, start_game,
-  start_practice,
+  commentary, far_left, marked_place, practice_from, practice_hours, skip_to_closing, spit,
+  start_game, start_practice,
 }
 
 with test_tabs
@@ -41,7 +41,8 @@ test "the help explains practice, whose keys do nothing while it's open" {
 
 test "the help explains Finish as before, and F does nothing while it's open" {
   set_time_limit(120s)
-  tab = closed_real_day(far_left)
+  tab = open_tab(spit)
+  skip_to_closing(tab, far_left)
   practice_from(tab, "noon")
   tab.press("?")
   expect tab.has_text(role(:dialog), "“Finish as before” parks each hour that's left where you")

@@ -176,17 +176,19 @@ pub fn carry_on_from(tab: BrowserTab, parkings: [Int], beach: Str = "spit") {
   wait(500ms)
 }
 
-pub fn close_up(tab: BrowserTab) {
+// Goes from the menu to such a game's closing, without playing its hours. If the storage is full,
+// that's only while closing up.
+pub fn skip_to_closing(
+  tab: BrowserTab,
+  parkings: [Int],
+  beach: Str = "spit",
+  is_full: Bool = false,
+) {
+  carry_on_from(tab, parkings, beach: beach)
+  tab.set_storage_full(is_full)
   tab.click("Close up")
   wait(1s)
-}
-
-// Carries on a game of these parkings on day 3, and closes up.
-pub fn closed_real_day(parkings: [Int], beach: Str = "spit") -> BrowserTab {
-  tab = open_tab("/?beach={beach}&day=3")
-  carry_on_from(tab, parkings, beach: beach)
-  close_up(tab)
-  tab
+  tab.set_storage_full(false)
 }
 
 pub fn practice_from(tab: BrowserTab, hour: Str) {
@@ -261,7 +263,7 @@ pub fn place_at(x: F64) -> Int {
   (1.0 + (x - 58.0) * 23.0 / 330.0).round().to_int_clamped(0, 99)
 }
 
-// The rows are 40 units high.
-pub fn places_marked(tab: BrowserTab, selector: Str) -> List<Int> {
+// Where the closing chart has these dots, hour by hour. Its rows are 40 units high.
+pub fn charted_places(tab: BrowserTab, selector: Str = ".parked.seller-you") -> List<Int> {
   List.filled_by(8, hour => place_at(number(tab, "{selector}[cy='{40 * hour + 20}']", "cx")))
 }

@@ -2,8 +2,8 @@
 import random
 import test_tabs { BoundingBox, BrowserTab, css, open_tab, wait }
 import ./helpers {
-  closed_real_day, commentary, far_left, is_inside, play_day, play_hour, practice_from,
-  practice_hour, press_beach, riviera, spit, start_game, start_practice,
+  commentary, far_left, is_inside, play_day, play_hour, practice_from, practice_hour, press_beach,
+  riviera, skip_to_closing, spit, start_game, start_practice,
 }
 
 with test_tabs
@@ -49,12 +49,6 @@ test "in any window, the beach, the scores and the big button all show without s
   expect unplayable == []
 }
 
-fn closed_day() -> BrowserTab {
-  tab = start_game(spit)
-  play_day(tab, far_left)
-  tab
-}
-
 fn notice_box(tab: BrowserTab) -> BoundingBox {
   tab.bounding_box(css(".notice", text: "A link to this day is on your clipboard."))
 }
@@ -67,7 +61,8 @@ fn is_notice_clear_of_buttons(tab: BrowserTab) -> Bool {
 
 test "on a phone, the notice that a link was copied covers none of the closing buttons" {
   set_time_limit(120s)
-  tab = closed_day()
+  tab = start_game(spit)
+  play_day(tab, far_left)
   tab.resize(390, 844)
   tab.click("Challenge a friend")
   expect is_notice_clear_of_buttons(tab)
@@ -90,7 +85,8 @@ fn is_notice_harmless(tab: BrowserTab, width: Int, height: Int) -> Bool {
 
 test "in any window, the notice can be seen, and no scrolling puts it over a button" {
   set_time_limit(240s)
-  tab = closed_day()
+  tab = start_game(spit)
+  play_day(tab, far_left)
 
   // With the table open, the page goes on below the buttons.
   tab.click(css("summary"))
@@ -177,7 +173,8 @@ test "practice fits every window that play does" {
 
 test "so does a practice that can be finished as before, with its big button at a phone's bottom" {
   set_time_limit(480s)
-  tab = closed_real_day(far_left, beach: "riviera")
+  tab = open_tab(riviera)
+  skip_to_closing(tab, far_left, beach: "riviera")
   practice_from(tab, "10 am")
   expect_every_window_fits(tab, 5, each(false, true))
 

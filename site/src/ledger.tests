@@ -1,18 +1,13 @@
 import test_tabs { BrowserTab, css, open_tab, role }
-import ./helpers { carry_on_from, close_up, open_touch_tab, real_day }
+import ./helpers { open_touch_tab, real_day, skip_to_closing }
 
 with test_tabs
-
-fn open_table(tab: BrowserTab, beach: Str, parkings: [Int]) {
-  carry_on_from(tab, parkings, beach: beach)
-  close_up(tab)
-  tab.click(css("summary"))
-}
 
 test "on a tablet, or a phone on its side, the table has its places in full" {
   set_time_limit(120s)
   tab = open_touch_tab("/")
-  open_table(tab, "spit", real_day)
+  skip_to_closing(tab, real_day)
+  tab.click(css("summary"))
   for (width, height) in [(844, 390), (820, 1180), (1366, 650)] {
     tab.resize(width, height)
     expect tab.texts(css("td"))[..5]
@@ -36,7 +31,8 @@ test "in any window from 320 pixels wide, every cell and heading can be read in 
   tab = if each(true, false) { open_touch_tab("/") } else { open_tab("/") }
   (beach, columns, parkings) =
     each(("cove", 7, List.filled(8, 24)), ("spit", 8, real_day), ("riviera", 9, List.filled(8, 24)))
-  open_table(tab, beach, parkings)
+  skip_to_closing(tab, parkings, beach: beach)
+  tab.click(css("summary"))
   sizes = List.filled_by(20, step => (320 + 64 * step, if step % 2 == 0 { 390 } else { 1000 }))
   expect sizes.filter(((width, height)) => not is_readable(tab, columns, width, height)) == []
 }

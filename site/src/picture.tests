@@ -7,7 +7,7 @@ import ./model {
   plain_sales, plain_walks, with_cart_at,
 }
 import ./helpers {
-  await_button, commentary, number, place_at, place_of, places_marked, position, practice_hours,
+  await_button, charted_places, commentary, number, place_at, place_of, position, practice_hours,
   press_beach, roll_to, scores, sellers, start_game, start_practice,
 }
 
@@ -278,13 +278,13 @@ fn expect_chart(tab: BrowserTab, hours: [PlainHour]) {
 
   for cart in 0..hours[0].places.size {
     dots = ".parked.seller-{sellers[cart]}"
-    expect places_marked(tab, dots) == hours.map(hour => hour.places[cart] + 1)
+    expect charted_places(tab, dots) == hours.map(hour => hour.places[cart] + 1)
     rows = List.filled_by(8, index => 40 * index + 20)
     expect tab.attribute(css(".trail.seller-{sellers[cart]}"), "points")
       == rows.map(y => "{number(tab, "{dots}[cy='{y}']", "cx")},{y}").join(" ")
   }
 
-  expect places_marked(tab, "circle.best") == hours.map(hour => hour.best.0 + 1)
+  expect charted_places(tab, "circle.best") == hours.map(hour => hour.best.0 + 1)
 }
 
 fn watch_day(address: Str, starting_places: [Int]) {

@@ -1,8 +1,8 @@
 import test_tabs { BrowserTab, css, open_tab, role, wait }
 import ./helpers {
-  await_button, cart_places, chosen_hour, closed_real_day, commentary, comparison, mark_if_shown,
-  marked_place, offers, park_until, play_day, practice_from, practice_hour, practice_hours,
-  press_beach, real_day, replies, riviera, roll_to, scores, sight, spit, start_game, start_practice,
+  await_button, cart_places, chosen_hour, commentary, comparison, mark_if_shown, marked_place,
+  offers, park_until, play_day, practice_from, practice_hour, practice_hours, press_beach, real_day,
+  replies, riviera, roll_to, scores, sight, skip_to_closing, spit, start_game, start_practice,
   towels,
 }
 
@@ -280,7 +280,8 @@ test "a practice can sell fewer than the real day, or the same, and take back it
   set_time_limit(240s)
 
   // This day's last hour sells one more at 19 than at 16.
-  tab = closed_real_day([22, 9, 11, 13, 15, 14, 19, 19])
+  tab = open_tab(spit)
+  skip_to_closing(tab, [22, 9, 11, 13, 15, 14, 19, 19])
   practice_from(tab, "5 pm")
   practice_hours(tab, [16])
   expect comparison(tab) == ["You sold 1 cone fewer than on the real day."]
@@ -308,7 +309,8 @@ test "a practice can sell fewer than the real day, or the same, and take back it
 
 test "a perfect day suggests 10 am, and practicing it leaves another tab's game alone" {
   set_time_limit(240s)
-  tab = closed_real_day([1, 8, 13, 13, 15, 15, 19, 19])
+  tab = open_tab(spit)
+  skip_to_closing(tab, [1, 8, 13, 13, 15, 15, 19, 19])
   expect tab.count(css(".earned")) == 3 and chosen_hour(tab) == ["10 am"]
   practice_from(tab, "5 pm")
 

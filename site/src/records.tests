@@ -1,7 +1,7 @@
 import random
 import test_tabs { BrowserTab, css, open_tab }
 import ./helpers {
-  carry_on_from, close_up, far_left, play_day, play_hour, real_day, scores, spit, start_game,
+  far_left, play_day, play_hour, real_day, scores, skip_to_closing, spit, start_game,
 }
 
 with test_tabs
@@ -94,27 +94,19 @@ test "records that can't be read count as none, and the next day is still saved"
   expect shown_records() == ["0", "1 Best: 234 cones", "0"]
 }
 
-// Goes from the menu to the closing of such a day, which is the only time that the storage is full.
-fn close_day(tab: BrowserTab, beach: Str, parkings: [Int], is_full: Bool = false) {
-  carry_on_from(tab, parkings, beach: beach)
-  tab.set_storage_full(is_full)
-  close_up(tab)
-  tab.set_storage_full(false)
-}
-
 fn says_unsaved(tab: BrowserTab) -> Bool { tab.has_text(css("body"), "couldn't be saved") }
 
 test "a record that couldn't be saved costs no later one, from this tab or another" {
   set_time_limit(120s)
   first = open_tab("/")
-  close_day(first, "spit", real_day, is_full: true)
+  skip_to_closing(first, real_day, is_full: true)
   expect says_unsaved(first)
   first.click("Dismiss")
 
   second = open_tab("/")
-  close_day(second, "riviera", far_left)
+  skip_to_closing(second, far_left, beach: "riviera")
   first.click("Choose a beach")
-  close_day(first, "cove", far_left)
+  skip_to_closing(first, far_left, beach: "cove")
   expect not says_unsaved(first)
 
   expected = [
@@ -160,7 +152,7 @@ test "whenever the storage is full, every other closing counts, and one that can
   for _ in 0..10 {
     (turn, is_full) = (rng.below(2), rng.below(2) == 0)
     (tab, (beach, parkings)) = (tabs[turn], playable_days[rng.below(playable_days.size)])
-    close_day(tab, beach, parkings, is_full: is_full)
+    skip_to_closing(tab, parkings, beach: beach, is_full: is_full)
     cones = scores(tab)[0].to_int() else panic("a score is a number")
     today = Closed { tab: turn, beach, stars: tab.count(css(".earned")), cones, is_saved: true }
     is_lost = is_full and saved_records(days + [today]) != saved_records(days)
@@ -186,7 +178,7 @@ test "a record that no day could have earned counts as none, for that beach alon
   tab = open_tab("/")
   tab.store(:local, "records", `{"cove":{"stars":99,"cones":-5},"spit":{"stars":2,"cones":342}}`)
   expect shown_records() == ["0", "2 Best: 342 cones", "0"]
-  close_day(tab, "cove", far_left)
+  skip_to_closing(tab, far_left, beach: "cove")
   expect scores(tab)[0] == "71" and tab.count(css(".earned")) == 0
   expect shown_records() == ["0 Best: 71 cones", "2 Best: 342 cones", "0"]
 }
