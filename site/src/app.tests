@@ -1,7 +1,5 @@
-import test_tabs { BrowserTab, css, open_tab }
-import ./helpers {
-  await_button, commentary, far_left, is_inside, play_day, riviera, roll_to, sellers, start_game,
-}
+import test_tabs { css, open_tab }
+import ./helpers { await_button, far_left, play_day, sellers, start_game }
 
 with test_tabs
 
@@ -53,53 +51,6 @@ test "holding M down mutes the bells, and doesn't turn them on again" {
   tab.key_repeat("m")
   tab.key_up("m")
   expect tab.is_visible("Unmute")
-}
-
-fn is_in_window(tab: BrowserTab, target: Str, width: Int, height: Int) -> Bool {
-  is_inside(tab.bounding_box(target), width, height)
-}
-
-test "the beach and the big button fit the window together, on a phone or a laptop" {
-  set_time_limit(120s)
-  tab = open_tab(riviera)
-  for button in ["Start the day", "Brake!"] {
-    for (width, height) in [(375, 700), (800, 370), (768, 1000), (1366, 650)] {
-      tab.resize(width, height)
-      expect is_in_window(tab, css(".stage"), width, height)
-      expect is_in_window(tab, button, width, height)
-      if button == "Start the day" { expect is_in_window(tab, "Practice", width, height) }
-      expect not tab.overflows_horizontally(css("html"))
-    }
-
-    if button == "Start the day" {
-      tab.click(button)
-      await_button(tab, "Brake!")
-    }
-  }
-}
-
-test "in a short window, starting the day doesn't scroll the boardwalk out of sight" {
-  set_time_limit(120s)
-  (width, height) = each((568, 320), (850, 560))
-  tab = open_tab(riviera)
-  tab.resize(width, height)
-  tab.click("Start the day")
-  expect is_in_window(tab, css(".stage"), width, height)
-  expect is_in_window(tab, css("#press"), width, height)
-}
-
-test "a day can be played by touch, and its chart fits a phone" {
-  set_time_limit(120s)
-  tab = start_game(riviera)
-  tab.resize(360, 700)
-  roll_to(tab, 2)
-  tab.tap("Brake!")
-  expect commentary(tab) == "You park at place 2."
-  await_button(tab, "Next hour")
-  tab.tap("Next hour")
-  play_day(tab, far_left[..7])
-  tab.tap(css("summary"))
-  expect not tab.overflows_horizontally(css("html"))
 }
 
 test "random use breaks nothing" {

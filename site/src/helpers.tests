@@ -1,6 +1,6 @@
 // The days, steps and readings that the page tests share. Their names and figures are written out
 // here, and not imported, so that a slip in the page's own can't change them too.
-import test_tabs { BoundingBox, BrowserTab, becomes_true, css, open_blank_tab, open_tab, wait }
+import test_tabs { BrowserTab, becomes_true, css, open_blank_tab, open_tab, wait }
 
 pub const spit = "/?beach=spit&day=3"
 pub const riviera = "/?beach=riviera&day=3"
@@ -245,13 +245,6 @@ pub fn comparison(tab: BrowserTab) -> List<Text> { tab.texts(css(".comparison"))
 
 pub fn chosen_hour(tab: BrowserTab) -> List<Text> {
   tab.texts(css("option[value='{tab.value("Hour to practice from")}']"))
-}
-
-pub fn is_inside(box: BoundingBox, width: Int, height: Int) -> Bool {
-  box.x >= 0.0
-    and box.x + box.width <= F64(width)
-    and box.y >= 0.0
-    and box.y + box.height <= F64(height)
 }
 
 pub fn number(tab: BrowserTab, selector: Str, attribute: Str) -> F64 {

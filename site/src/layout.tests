@@ -2,13 +2,14 @@
 import random
 import test_tabs { BoundingBox, BrowserTab, css, open_tab, wait }
 import ./helpers {
-  commentary, far_left, is_inside, play_day, play_hour, practice_from, practice_hour, press_beach,
-  riviera, skip_to_closing, spit, start_game, start_practice,
+  await_button, commentary, far_left, play_day, play_hour, practice_from, practice_hour,
+  press_beach, riviera, roll_to, skip_to_closing, spit, start_game, start_practice,
 }
 
 with test_tabs
 
-// README.md promises every window that's at least one of these sizes.
+// README.md promises every window from 345 by 520, or 560 by 280. These go down to 320 wide, which
+// fits too in the hours that are tried here, since their words about the weather are short.
 const smallest_windows: List<(Int, Int)> = [(320, 520), (560, 280)]
 
 // Layouts change at small sizes, so most of the windows are drawn from near the smallest.
@@ -23,6 +24,60 @@ fn windows() -> List<(Int, Int)> {
   }
 
   sizes
+}
+
+fn is_inside(box: BoundingBox, width: Int, height: Int) -> Bool {
+  box.x >= 0.0
+    and box.x + box.width <= F64(width)
+    and box.y >= 0.0
+    and box.y + box.height <= F64(height)
+}
+
+fn is_in_window(tab: BrowserTab, target: Str, width: Int, height: Int) -> Bool {
+  is_inside(tab.bounding_box(target), width, height)
+}
+
+test "the beach and the big button fit the window together, on a phone or a laptop" {
+  set_time_limit(120s)
+  tab = open_tab(riviera)
+  for button in ["Start the day", "Brake!"] {
+    for (width, height) in [(375, 700), (800, 370), (768, 1000), (1366, 650)] {
+      tab.resize(width, height)
+      expect is_in_window(tab, css(".stage"), width, height)
+      expect is_in_window(tab, button, width, height)
+      if button == "Start the day" { expect is_in_window(tab, "Practice", width, height) }
+      expect not tab.overflows_horizontally(css("html"))
+    }
+
+    if button == "Start the day" {
+      tab.click(button)
+      await_button(tab, "Brake!")
+    }
+  }
+}
+
+test "in a short window, starting the day doesn't scroll the boardwalk out of sight" {
+  set_time_limit(120s)
+  (width, height) = each((568, 320), (850, 560))
+  tab = open_tab(riviera)
+  tab.resize(width, height)
+  tab.click("Start the day")
+  expect is_in_window(tab, css(".stage"), width, height)
+  expect is_in_window(tab, css("#press"), width, height)
+}
+
+test "a day can be played by touch, and its chart fits a phone" {
+  set_time_limit(120s)
+  tab = start_game(riviera)
+  tab.resize(360, 700)
+  roll_to(tab, 2)
+  tab.tap("Brake!")
+  expect commentary(tab) == "You park at place 2."
+  await_button(tab, "Next hour")
+  tab.tap("Next hour")
+  play_day(tab, far_left[..7])
+  tab.tap(css("summary"))
+  expect not tab.overflows_horizontally(css("html"))
 }
 
 fn is_playable(tab: BrowserTab, width: Int, height: Int) -> Bool {
