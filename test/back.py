@@ -244,12 +244,26 @@ def after_back_a_new_days_failed_brake_spares_the_kept_game(tab):
     tab.expect_menu(["Pine Spit, day 3, 10 am"])
 
 
+def a_restored_menu_has_heard_of_a_closing(tab):
+    tab.begin(SPIT)
+    keep_hours(tab, 8)
+    tab.visit(SPIT)
+    tab.expect_menu(["Pine Spit, day 3, 5 pm"])
+    tab.visit("/")
+    tab.carry_on()
+    tab.press("Close up")
+    tab.go(-1)
+    tab.expect_menu([])
+    assert tab.texts(".record") == ["", "Best: 342 cones", ""]
+
+
 TESTS = [
     back_takes_back_no_brake,
     back_revives_no_closed_game,
     no_restored_page_is_behind_its_game,
     a_practice_and_a_closing_are_restored_as_they_were,
     after_back_a_new_days_failed_brake_spares_the_kept_game,
+    a_restored_menu_has_heard_of_a_closing,
 ]
 
 

@@ -1,7 +1,8 @@
 import test_tabs { BoundingBox, BrowserTab, css, open_tab, role, wait }
 import ./helpers {
-  await_button, carry_on_from, keep_game, marked_place, offers, offers_in_new_tab, open_touch_tab,
-  play_day, practice_from, real_day, skip_to_closing, spit, start_game, words_and_controls,
+  await_button, carry_on_from, commentary, keep_game, marked_place, offers, offers_in_new_tab,
+  open_touch_tab, play_day, practice_from, real_day, scores, skip_to_closing, spit, start_game,
+  start_practice, words_and_controls,
 }
 
 with test_tabs
@@ -203,4 +204,70 @@ test "a press that isn't a repeat of the one that closed a dialog brakes at once
   if closer == "click" { tab.click("Keep selling") } else { tab.press_in("Keep selling", closer) }
   if brake == "click" { tab.click("Brake!") } else { tab.press(brake) }
   expect tab.is_visible("Braking…")
+}
+
+test "a second Space on Practice does nothing, but once the mark has moved, Space parks at once" {
+  set_time_limit(120s)
+  tab = open_tab(spit)
+  tab.set_frame_rate(4)
+  tab.press_in("Practice", "space")
+  wait(100ms)
+  tab.press("space")
+  expect commentary(tab)
+    == "At place 1 you'd sell 17. Nonna Pia would move to 11. Captain Cone would move to 16."
+
+  for key in ["right", "space"] {
+    wait(100ms)
+    tab.press(key)
+  }
+
+  expect commentary(tab) == "You park at place 2."
+  await_button(tab, "Next hour")
+  expect scores(tab) == ["17", "14", "25"]
+}
+
+test "as a practice opens, a double click takes back one hour, but both halves count on Mute" {
+  set_time_limit(120s)
+  tab = open_screen(:closing, false)
+  tab.press_in("Practice from", "enter")
+  expect tab.is_visible("4 pm")
+  if each(true, false) {
+    tab.double_click("Take back")
+    expect tab.is_visible("3 pm")
+  } else {
+    tab.double_click("Mute")
+    expect tab.is_visible("Mute")
+  }
+}
+
+fn expect_disabled_for(tab: BrowserTab, button: Str, time: Duration) {
+  wait(time - 50ms)
+  expect tab.is_disabled(button)
+  wait(100ms)
+  expect tab.is_enabled(button)
+}
+
+test "the big button waits 0.4 s as a game opens, and a closing's buttons wait 0.7 s" {
+  set_time_limit(120s)
+  tab = open_tab(spit)
+  keep_game(tab, real_day)
+  tab.press_in("Carry on", "enter")
+  expect_disabled_for(tab, "Close up", 400ms)
+  tab.press("space")
+  expect_disabled_for(tab, "Practice from", 700ms)
+  tab.press_in("Practice from", "enter")
+  expect_disabled_for(tab, "Park", 400ms)
+  tab.press("f")
+  expect_disabled_for(tab, "Play a new day", 700ms)
+}
+
+test "the big button waits 0.6 s for the cart, 1.4 s for the sale and 1.3 s for the crowd" {
+  set_time_limit(120s)
+  tab = start_practice()
+  tab.set_frame_rate(60)
+  wait(500ms)
+  for time in [600ms, 1400ms, 1300ms] {
+    tab.press("space")
+    expect_disabled_for(tab, css("#press"), time)
+  }
 }

@@ -94,6 +94,23 @@ test "before means the real day, and never an earlier practice" {
   expect scores(tab) == ["344", "136", "152"]
 }
 
+test "a practice of a finished practice keeps its earlier hours, and aims for the real day's places" {
+  set_time_limit(240s)
+  tab = practice_of_real_day("10 am")
+  practice_hour(tab, 16)
+  finish(tab)
+  expect charted_places(tab) == [16, 9, 11, 12, 15, 14, 9, 6]
+  expect scores(tab) == ["164", "178", "290"]
+  expect comparison(tab) == ["You sold 178 cones fewer than on the real day."]
+
+  practice_from(tab, "1 pm")
+  practice_hour(tab, 14)
+  finish(tab)
+  expect charted_places(tab) == [16, 9, 11, 14, 14, 14, 9, 6]
+  expect scores(tab) == ["122", "211", "299"]
+  expect comparison(tab) == ["You sold 220 cones fewer than on the real day."]
+}
+
 fn expect_no_finishing(tab: BrowserTab) {
   before = (commentary(tab), scores(tab), tab.texts(css("#press")))
   tab.press("f")

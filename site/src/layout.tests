@@ -239,6 +239,40 @@ test "so does a practice that can be finished as before, with its big button at 
   expect tab.count(css(".closing")) == 1
 }
 
+fn is_under(box: BoundingBox, other: BoundingBox) -> Bool {
+  box.y >= other.y + other.height and not is_right_of(box, other) and not is_right_of(other, box)
+}
+
+fn is_right_of(box: BoundingBox, other: BoundingBox) -> Bool { box.x >= other.x + other.width }
+
+test "practice's buttons have their own places on a phone, on its side and on a laptop" {
+  set_time_limit(120s)
+  tab = open_tab(riviera)
+  skip_to_closing(tab, List.filled(8, 24), beach: "riviera")
+  practice_from(tab, "noon")
+  (width, height) = each((390, 844), (844, 390), (1280, 800))
+  tab.resize(width, height)
+  four = tab.bounding_boxes(css(".practice-buttons button"))
+  (finish, park) = (tab.bounding_box("Finish as before"), tab.bounding_box("Park"))
+  line = tab.bounding_box(css(".commentary"))
+  expect four.size == 4
+
+  match width {
+    390 => {
+      expect four[..3].all(box => is_under(finish, box)) and four.all(box => is_right_of(park, box))
+      expect park.y == four[0].y and park.y + park.height == finish.y + finish.height
+    }
+    844 => {
+      beach = tab.bounding_box(css(".stage"))
+      expect four.all(box => box.y == finish.y and is_under(box, beach) and is_right_of(park, box))
+      expect is_under(park, tab.bounding_box(css(".scores"))) and is_under(park, line)
+    }
+    else => {
+      expect four.all(box => box.y == finish.y and is_under(park, box) and is_right_of(box, line))
+    }
+  }
+}
+
 test "any upright phone is filled, and its figures are large and clear of each other" {
   set_time_limit(240s)
 

@@ -1,7 +1,8 @@
 import random
-import test_tabs { BrowserTab, css, open_tab }
+import test_tabs { BrowserTab, css, open_tab, wait }
 import ./helpers {
-  far_left, play_day, play_hour, real_day, scores, skip_to_closing, spit, start_game,
+  far_left, keep_game, offers, play_day, play_hour, practice_from, real_day, scores,
+  skip_to_closing, spit, start_game,
 }
 
 with test_tabs
@@ -194,4 +195,39 @@ test "a saved record counts just when it has 0 to 3 stars, and 0 cones or more" 
       expect records_in(tab) == ["1 Best: 9 cones", "0", shown]
     }
   }
+}
+
+test "one record that can't be read hides every beach's, but not the kept game" {
+  set_time_limit(120s)
+  tab = open_tab("/")
+  keep_game(tab, real_day[..2])
+  tab.store(:local, "records", `{"cove":{"stars":"x"},"riviera":{"stars":1,"cones":200}}`)
+  tab.reload()
+  expect records_in(tab) == ["0", "0", "0"] and offers(tab) == ["Pine Spit, day 3, 11 am"]
+  expect tab.count(css(".alert")) == 0 and not tab.is_visible("Dismiss")
+
+  tab.set_frame_rate(10)
+  tab.click("Carry on")
+  wait(1s)
+  tab.press("space")
+  play_day(tab, real_day[2..])
+  tab.reload()
+  expect records_in(tab) == ["0", "2 Best: 342 cones", "0"]
+}
+
+test "a practice's closing neither warns of an unsaved record nor tries it again" {
+  set_time_limit(120s)
+  tab = open_tab("/")
+  skip_to_closing(tab, real_day, is_full: true)
+  expect tab.texts(css(".closing .alert"))
+    == ["This day's record couldn't be saved. This tab will try again when you next close up."]
+
+  practice_from(tab, "10 am")
+  tab.press("f")
+  expect tab.count(css(".closing")) == 1 and tab.count(css(".closing .alert")) == 0
+  expect tab.stored(:local, "records") is none
+  tab.click("Choose a beach")
+  expect records_in(tab) == ["0", "2 Best: 342 cones", "0"]
+  tab.reload()
+  expect records_in(tab) == ["0", "0", "0"]
 }
