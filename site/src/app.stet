@@ -27,9 +27,9 @@ claim never uses kept.keep except [game.brake]
 claim never uses kept.forget except [game.close, leave, kept.keep]
 
 // Practice never changes a record or the kept game.
-claim before records.add(_, _) { game.is_real() returned true }
-claim before kept.keep(_) { game.is_real() returned true }
-claim before kept.forget() { game.is_real() returned true }
+claim before records.add(_, _) { game.is_practice() returned false }
+claim before kept.keep(_) { game.is_practice() returned false }
+claim before kept.forget() { game.is_practice() returned false }
 
 // Nothing goes back to an earlier hour but taking back and practicing from a closed day.
 claim never uses day.Day.reopened except [game.take_back, game.practice_from]
@@ -46,7 +46,7 @@ view Page() {
     on.keydown={press_key(event)}
   >
     <header>
-      if game.is_practice {
+      if game.is_practice() {
         <h1 class="practice">"Practice"</h1>
       } else {
         <h1>"The Ice Cream Standoff"</h1>
@@ -79,8 +79,7 @@ fn press_key(event: KeyEvent) {
     return
   }
 
-  commands = keys.available(game.is_playing, game.is_practice, game.can_finish)
-  match @listener.press(event, commands) {
+  match @listener.press(event, keys.available()) {
     some(:press) => game.press()
     some(:left) => game.step_mark(:left)
     some(:right) => game.step_mark(:right)
@@ -126,7 +125,7 @@ view Tool(label: Str, children: view(), ...button) {
 action leave() {
   skip if running
 
-  if game.is_playing and game.is_real() and not game.today.hours.is_empty() {
+  if game.is_playing and not game.is_practice() and not game.today.hours.is_empty() {
     is_sure = await dialog.confirm(
       "Leave before closing?",
       detail: "Today's sales will be lost.",
@@ -143,7 +142,7 @@ action leave() {
 // Back and Forward can restore this page just as it was left, though its game may have gone on or
 // ended in another page since. So a real game gives way to the menu, as it does at a reload.
 fn watch_for_return() {
-  window.on_pageshow(shown => if shown.persisted and game.is_playing and game.is_real() {
+  window.on_pageshow(shown => if shown.persisted and game.is_playing and not game.is_practice() {
     leave.stop()
     kept.put_down()
     game.visit(game.today.beach, game.today.number)

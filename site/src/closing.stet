@@ -26,7 +26,7 @@ pub view Closing() {
       <Goals/>
 
       // Stet's own notice doesn't come back once it's been dismissed.
-      if not game.is_practice and not records.is_latest_saved {
+      if not game.is_practice() and not records.is_latest_saved {
         <p class="alert warning" role="alert">
           <Icon name={icons.triangle_alert}/>
           "This day's record couldn't be saved. This tab will try again when you next close up."
@@ -96,7 +96,7 @@ view NextSteps() {
           for hour in 0..hour_count { <option value={hour}>{clock(hour)}</option> }
         </select>
       </div>
-      if not game.is_practice {
+      if not game.is_practice() {
         <button disabled={not @is_ready} on.click={copy_challenge()}>"Challenge a friend"</button>
       }
       <button disabled={not @is_ready} on.click={play(game.today.number)}>"Replay this day"</button>
@@ -133,10 +133,10 @@ fn comparison(gain: Int) -> Text {
 }
 
 view Goals() {
-  <ul class="goals" aria-label={if game.is_practice { "Goals" } else { "Stars" }}>
+  <ul class="goals" aria-label={if game.is_practice() { "Goals" } else { "Stars" }}>
     for goal in game.goals {
       <li class.met={goal.is_met}>
-        if not game.is_practice {
+        if not game.is_practice() {
           <span
             class="star"
             class.earned={goal.is_met}

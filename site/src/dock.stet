@@ -9,7 +9,7 @@ pub view Dock() {
   <section class="dock" aria-label="Controls">
     <scores.Scores/>
     <p class="commentary" role="status">{commentary.current()}</p>
-    if game.is_practice {
+    if game.is_practice() {
       <div class="practice-buttons">
         <Step side={:left}/>
         <Step side={:right}/>
@@ -38,7 +38,7 @@ pub view Dock() {
       on.pointerdown={if event.button == 0 { game.press() }}
       on.click={if event.click_count == 0 { game.press() }}
     >
-      {button_label(game.phase, game.is_last_hour, game.is_practice)}
+      {button_label(game.phase, game.is_last_hour, game.is_practice())}
     </button>
   </section>
 }

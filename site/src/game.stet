@@ -17,6 +17,9 @@ import ./weather { hour_count }
 
 const shift_ms = 1300.0
 
+// A practice that began from a real day's closing remembers that day, even through other practices.
+type Kind = real | practice | practice_of(real_day: Day)
+
 pub type Phase =
   | choosing
   | shifting
@@ -30,15 +33,12 @@ pub type Phase =
   | closed
 
 pub var today = links.opening_day()
+var kind = Kind.real
 pub var phase = Phase.choosing
 pub var rolling_cart = Roll.from(0)
 
 // In practice, each hour has tries where a real game's cart would roll. `mark` is what's tried.
-pub var is_practice = false
 var mark: Place = 0
-
-// The real day that this practice came from, if it came from one.
-var real_day: Day? = none
 
 // This is the hour that's shown, and `time` catches up with it while the tide and the shadows move.
 pub var hour = 0
@@ -49,9 +49,18 @@ pub live people = @today.crowds[@hour]
 pub live customers = crowd.customers(@people)
 pub live is_last_hour = @hour == hour_count - 1
 pub live is_playing = @phase is not :choosing | :closed
-pub live can_take_back = @is_practice and @is_playing and not @today.hours.is_empty()
-pub live can_finish = @real_day is not none and @is_playing
-pub live real_cones = @real_day.map(real => day.totals(real.hours, @sellers.size)[player])
+pub live can_take_back = is_practice() and @is_playing and not @today.hours.is_empty()
+pub live can_finish = @day_to_finish_as is not none
+
+live day_to_finish_as: Day? = match @kind {
+  :practice_of(real_day) if @is_playing => real_day
+  else => none
+}
+
+pub live real_cones: Int? = match @kind {
+  :practice_of(real_day) => day.totals(real_day.hours, @sellers.size)[player]
+  :real | :practice => none
+}
 
 // These soon pass, and they keep a double press from doing two things.
 pub live is_busy = @phase is :braking | :selling | :shifting or settle_in.running
@@ -94,20 +103,20 @@ pub live summaries = if @phase == :closed { @today.hours.map(summary.summarize) 
 pub live goals = stars.goals(@summaries, @totals)
 
 // A real game never shows a try, and a practice's cart never rolls.
-tested claim if @phase == :trying { @is_practice }
-tested claim if @is_rolling { not @is_practice }
+tested claim if @phase == :trying { is_practice() }
+tested claim if @is_rolling { not is_practice() }
 
-// Only a practice has a real day behind it, and that's the same day on the same beach.
-tested claim if @real_day is some(real) {
-  @is_practice and real.beach == @today.beach and real.number == @today.number
+// A practice of a real day is of the same day on the same beach.
+tested claim if @kind is :practice_of(real_day) {
+  real_day.beach == @today.beach and real_day.number == @today.number
 }
 
-// Only a real game may change a record or the kept game.
-pub fn is_real() -> Bool { not @is_practice }
+// This is a function, and not a live value, so that app.stet's claims can say when it's asked.
+pub fn is_practice() -> Bool { @kind is not :real }
 
 // Puts aside whatever was going on, and shows this day's morning.
 pub fn visit(beach: Beach, number: DayNumber) {
-  (@is_practice, @real_day) = (false, none)
+  @kind = :real
   show(Day(beach, number), :choosing, 0)
 }
 
@@ -134,14 +143,14 @@ pub fn start() {
 }
 
 pub fn start_practice() {
-  (@is_practice, @mark) = (true, @today.carts.places[player])
+  (@kind, @mark) = (:practice, @today.carts.places[player])
   show(@today, :trying, 0)
   settle_in()
 }
 
 pub fn practice_from(played: Int) {
   if @phase != :closed { return }
-  if not @is_practice { (@is_practice, @real_day) = (true, @today) }
+  if not is_practice() { @kind = :practice_of(@today) }
   reopen(played)
   settle_in()
 }
@@ -151,9 +160,8 @@ pub fn take_back() {
 }
 
 pub fn finish_as_before() {
-  if @is_playing and @real_day is some(real) {
-    show(@today.finished_as(real), :closed, hour_count - 1)
-  }
+  real_day = @day_to_finish_as else return
+  show(@today.finished_as(real_day), :closed, hour_count - 1)
 }
 
 fn reopen(played: Int) {
@@ -189,7 +197,7 @@ pub fn press() {
 }
 
 pub fn brake() {
-  if @phase == :rolling and is_real() and @today.park(@target) {
+  if @phase == :rolling and not is_practice() and @today.park(@target) {
     kept.keep(@today)
     show_replies()
   }
@@ -197,7 +205,7 @@ pub fn brake() {
 
 fn close() {
   @phase = :closed
-  if not is_real() { return }
+  if is_practice() { return }
 
   kept.forget()
   records.add(@today.beach, stars.earned(@summaries, @totals))
@@ -264,5 +272,5 @@ action start_hour(next: Int) {
     @time = from + (F64(next) - from) * done
   }
 
-  @phase = if @is_practice { :trying } else { :rolling }
+  @phase = if is_practice() { :trying } else { :rolling }
 }

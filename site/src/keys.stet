@@ -1,5 +1,6 @@
 // The keyboard's shortcuts. The help lists these same commands.
 import widgets/shortcuts { Command }
+import ./game
 
 pub type Action = press | left | right | take_back | finish | sound | help
 
@@ -24,11 +25,11 @@ pub fn all() -> List<Command<Action>> {
 }
 
 // During play, Space is the big button wherever the focus is. Otherwise it's left to the browser.
-pub fn available(is_playing: Bool, is_practice: Bool, can_finish: Bool) -> List<Command<Action>> {
+pub fn available() -> List<Command<Action>> {
   all().filter(command => match command.id {
-    :press => is_playing
-    :left | :right | :take_back => is_playing and is_practice
-    :finish => can_finish
+    :press => game.is_playing
+    :left | :right | :take_back => game.is_playing and game.is_practice()
+    :finish => game.can_finish
     :sound | :help => true
   })
 }

@@ -115,7 +115,7 @@ view PlayersCart() {
     seller={:you}
     x={stage.x_at(2.0 * @position)}
     y={
-      if game.is_rolling or (game.phase == :shifting and not game.is_practice) {
+      if game.is_rolling or (game.phase == :shifting and not game.is_practice()) {
         stage.frame.rolling_y
       } else {
         stage.parked_y
