@@ -46,7 +46,7 @@ pub view Dock() {
 view Step(side: Side) {
   <button
     aria-label="Move the mark {side.name}"
-    aria-disabled={game.phase != :trying}
+    aria-disabled={not game.is_trying}
     on.click={if not game.is_stray(event) { game.step_mark(side) }}
   >
     <Icon name={if side == :left { icons.arrow_left } else { icons.arrow_right }}/>
@@ -55,7 +55,7 @@ view Step(side: Side) {
 
 table button_label(phase: Phase, is_last_hour: Bool, is_practice: Bool) -> Str {
   :rolling                   | _     | _     => "Brake!"
-  :trying                    | _     | _     => "Park"
+  :trying(_)                 | _     | _     => "Park"
   :braking                   | _     | false => "Braking…"
   :braking                   | _     | true  => "Parking…"
   :weighing(_) or :moving(_) | _     | _     => "Skip ahead"
