@@ -1,4 +1,3 @@
-import browser
 import icons { Icon }
 import widgets/dialog
 import widgets/shortcuts
@@ -24,7 +23,7 @@ claim never uses records.add except [game.close]
 // Nothing but a brake replaces the kept game. Nothing forgets it but closing up, leaving, or a
 // brake that can't be saved.
 claim never uses kept.keep except [game.brake]
-claim never uses kept.forget except [game.close, leave, kept.keep]
+claim never uses kept.forget except [game.close, game.leave, kept.keep]
 
 // Practice never changes a record or the kept game.
 claim before records.add(_, _) { game.is_practice() returned false }
@@ -41,7 +40,7 @@ view Page() {
   <main
     on.mount={
       double_press.guard()
-      watch_for_return()
+      game.watch_for_return()
     }
     on.keydown={press_key(event)}
   >
@@ -104,7 +103,7 @@ view Conditions() {
 view Tools() {
   <div class="tools">
     if game.phase != :choosing {
-      <Tool label="Choose a beach" on.click={leave()}><Icon name={icons.map}/></Tool>
+      <Tool label="Choose a beach" on.click={game.leave()}><Icon name={icons.map}/></Tool>
     }
     <Tool
       label={if settings.has_sound { "Mute" } else { "Unmute" }}
@@ -120,31 +119,4 @@ view Tools() {
 
 view Tool(label: Str, children: view(), ...button) {
   <button class="ghost icon" aria-label={label} data-tip={label} ...>children()</button>
-}
-
-action leave() {
-  skip if running
-
-  if game.is_playing and not game.is_practice() and not game.today.hours.is_empty() {
-    is_sure = await dialog.confirm(
-      "Leave before closing?",
-      detail: "Today's sales will be lost.",
-      accept: "Leave",
-      decline: "Keep selling",
-    )
-    if not is_sure { return }
-    kept.forget()
-  }
-
-  game.visit(game.today.beach, game.today.number)
-}
-
-// Back and Forward can restore this page just as it was left, though its game may have gone on or
-// ended in another page since. So a real game gives way to the menu, as it does at a reload.
-fn watch_for_return() {
-  window.on_pageshow(shown => if shown.persisted and game.is_playing and not game.is_practice() {
-    leave.stop()
-    kept.put_down()
-    game.visit(game.today.beach, game.today.number)
-  })
 }

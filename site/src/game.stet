@@ -1,5 +1,7 @@
 // The state of play. The rules settle a whole hour as soon as the player brakes, and the phases
 // then show it a move at a time.
+import browser
+import widgets/dialog
 import ./beaches { Beach }
 import ./boardwalk { Carts, Place, Side, player }
 import ./crowd
@@ -119,13 +121,6 @@ pub fn visit(beach: Beach, number: DayNumber) {
   show(Day(beach, number), :choosing, 0)
 }
 
-// Returns to the end of the kept game's last hour.
-pub fn carry_on() {
-  resumed = kept.take_up() else return
-  show(resumed, :reviewing, resumed.hours.size - 1)
-  settle_in()
-}
-
 fn show(take shown: Day, at_phase: Phase, at_hour: Int) {
   show_replies.stop()
   sell.stop()
@@ -195,6 +190,9 @@ pub fn press() {
   }
 }
 
+// A real game is kept at each brake, and forgotten when it's closed up or left. After a reload,
+// Back or Forward, it stays kept, to be carried on. The functions from here to `carry_on` do all of
+// that.
 pub fn brake() {
   if @phase == :rolling and not is_practice() and @today.park(@target) {
     kept.keep(@today)
@@ -209,6 +207,44 @@ fn close() {
   kept.forget()
   records.add(@today.beach, stars.earned(@summaries, @totals))
 }
+
+pub action leave() {
+  skip if running
+
+  if is_real_game_in_play() and not @today.hours.is_empty() {
+    is_sure = await dialog.confirm(
+      "Leave before closing?",
+      detail: "Today's sales will be lost.",
+      accept: "Leave",
+      decline: "Keep selling",
+    )
+    if not is_sure { return }
+    kept.forget()
+  }
+
+  return_to_menu()
+}
+
+// Back and Forward can restore this page just as it was left, though its game may have gone on or
+// ended in another page since. So a real game gives way to the menu, as it does at a reload.
+pub fn watch_for_return() {
+  window.on_pageshow(shown => if shown.persisted and is_real_game_in_play() {
+    leave.stop()
+    kept.put_down()
+    return_to_menu()
+  })
+}
+
+// Returns to the end of the kept game's last hour.
+pub fn carry_on() {
+  resumed = kept.take_up() else return
+  show(resumed, :reviewing, resumed.hours.size - 1)
+  settle_in()
+}
+
+fn is_real_game_in_play() -> Bool { @is_playing and not is_practice() }
+
+fn return_to_menu() { visit(@today.beach, @today.number) }
 
 task keep_rolling {
   run while @is_rolling
