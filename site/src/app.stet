@@ -39,7 +39,7 @@ var shows_help = false
 view Page() {
   <main
     on.mount={
-      double_press.guard()
+      double_press.listen()
       game.watch_for_return()
     }
     on.keydown={press_key(event)}

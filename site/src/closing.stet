@@ -3,6 +3,7 @@ import icons { Icon }
 import ./boardwalk { player }
 import ./chart
 import ./day { DayNumber }
+import ./double_press
 import ./game
 import ./ledger
 import ./links
@@ -49,17 +50,10 @@ pub view Closing() {
   </article>
 }
 
-// These buttons appear about where "Close up" was. They wait a moment, or the second half of a
-// double click would throw the chart away unseen.
 view NextSteps() {
-  var is_ready = false
+  live wait = double_press.closing_wait()
   var notice = ""
   var from_hour = summary.weakest_hour(game.summaries)
-
-  task get_ready {
-    await sleep(700ms)
-    @is_ready = true
-  }
 
   action copy_challenge() {
     restart if running
@@ -89,20 +83,20 @@ view NextSteps() {
     <p id="notice" class="notice" role="status">{@notice}</p>
     <div class="row">
       <div class="practice-from">
-        <button disabled={not @is_ready} on.click={game.practice_from(@from_hour)}>
+        <button disabled={@wait.is_on} on.click={game.practice_from(@from_hour)}>
           "Practice from"
         </button>
-        <select aria-label="Hour to practice from" disabled={not @is_ready} value={edit @from_hour}>
+        <select aria-label="Hour to practice from" disabled={@wait.is_on} value={edit @from_hour}>
           for hour in 0..hour_count { <option value={hour}>{clock(hour)}</option> }
         </select>
       </div>
       if not game.is_practice() {
-        <button disabled={not @is_ready} on.click={copy_challenge()}>"Challenge a friend"</button>
+        <button disabled={@wait.is_on} on.click={copy_challenge()}>"Challenge a friend"</button>
       }
-      <button disabled={not @is_ready} on.click={play(game.today.number)}>"Replay this day"</button>
+      <button disabled={@wait.is_on} on.click={play(game.today.number)}>"Replay this day"</button>
       <button
         class="primary"
-        disabled={not @is_ready}
+        disabled={@wait.is_on}
         on.click={play(links.another_number(game.today.number))}
       >
         "Play a new day"

@@ -16,14 +16,12 @@ pub view Dock() {
         <button
           class="take-back"
           aria-disabled={not game.can_take_back}
-          on.click={if not game.is_stray(event) { game.take_back() }}
+          on.click={game.take_back()}
         >
           "Take back"
         </button>
         if game.can_finish {
-          <button class="finish" on.click={if not game.is_stray(event) { game.finish_as_before() }}>
-            "Finish as before"
-          </button>
+          <button class="finish" on.click={game.finish_as_before()}>"Finish as before"</button>
         }
       </div>
     }
@@ -47,7 +45,7 @@ view Step(side: Side) {
   <button
     aria-label="Move the mark {side.name}"
     aria-disabled={not game.is_trying}
-    on.click={if not game.is_stray(event) { game.step_mark(side) }}
+    on.click={game.step_mark(side)}
   >
     <Icon name={if side == :left { icons.arrow_left } else { icons.arrow_right }}/>
   </button>

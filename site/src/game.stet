@@ -6,6 +6,7 @@ import ./beaches { Beach }
 import ./boardwalk { Carts, Place, Side, player }
 import ./crowd
 import ./day { Day, DayNumber }
+import ./double_press
 import ./hour { Hour }
 import ./kept
 import ./links
@@ -16,8 +17,6 @@ import ./settings
 import ./stars
 import ./summary
 import ./weather { hour_count }
-
-const shift_ms = 1300.0
 
 // A practice that began from a real day's closing remembers that day, even through other practices.
 type Kind = real | practice | practice_of(real_day: Day)
@@ -63,8 +62,7 @@ pub live real_cones: Int? = match @kind {
   :real | :practice => none
 }
 
-// These soon pass, and they keep a double press from doing two things.
-pub live is_busy = @phase is :braking | :selling | :shifting or settle_in.running
+pub live is_busy = double_press.holds_big_button(@phase)
 
 // The cart also rolls while a beach is being chosen, to show how the game goes.
 pub live is_rolling = @phase is :choosing | :rolling
@@ -139,14 +137,14 @@ pub fn start() {
 pub fn start_practice() {
   @kind = :practice
   show(@today, :trying(@today.carts.places[player]), 0)
-  settle_in()
+  double_press.settle_in()
 }
 
 pub fn practice_from(played: Int) {
   if @phase != :closed { return }
   if not is_practice() { @kind = :practice_of(@today) }
   reopen(played)
-  settle_in()
+  double_press.settle_in()
 }
 
 pub fn take_back() {
@@ -171,11 +169,8 @@ pub fn step_mark(side: Side) {
 pub fn move_mark(aim: Place) {
   if not @is_trying { return }
   @phase = :trying(@today.carts.stopping_place(aim, :left))
-  settle_in.stop()
+  double_press.end_settling()
 }
-
-// Whether this is the second half of the double click that opened a practice.
-pub fn is_stray(click: PointerEvent) -> Bool { click.click_count > 1 and settle_in.running }
 
 // The game has one big button, and this is what it does.
 pub fn press() {
@@ -239,7 +234,7 @@ pub fn watch_for_return() {
 pub fn carry_on() {
   resumed = kept.take_up() else return
   show(resumed, :reviewing, resumed.hours.size - 1)
-  settle_in()
+  double_press.settle_in()
 }
 
 fn is_real_game_in_play() -> Bool { @is_playing and not is_practice() }
@@ -259,18 +254,11 @@ task keep_rolling {
   }
 }
 
-// While this runs, the second half of a double press on "Carry on" or "Practice" can't play on.
-action settle_in() {
-  restart if running
-
-  await sleep(400ms)
-}
-
 action show_replies() {
   restart if running
 
   @phase = :braking
-  await sleep(600ms)
+  await sleep(double_press.braking_time)
   for rival in 1..@sellers.size {
     @phase = :weighing(rival)
     await sleep(1s)
@@ -290,7 +278,7 @@ action sell() {
   restart if running
 
   @phase = :selling
-  await sleep(1400ms)
+  await sleep(double_press.selling_time)
   @phase = :reviewing
 }
 
@@ -303,7 +291,7 @@ action start_hour(next: Int) {
   (from, started) = (@time, await Window.next_frame())
   var done = 0.0
   while done < 1.0 {
-    done = min((await Window.next_frame() - started) / shift_ms, 1.0)
+    done = min((await Window.next_frame() - started) / F64(double_press.shifting_time.ms()), 1.0)
     @time = from + (F64(next) - from) * done
   }
 

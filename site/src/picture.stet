@@ -77,11 +77,10 @@ pub view Beach() {
   </svg>
 }
 
-// Unlike pointerdown, this event counts its clicks. A finger's tap sends it too.
+// Unlike pointerdown, this event counts its clicks, which double_press.stet needs. A finger's tap
+// sends it too.
 fn try_place(press: PointerEvent) {
-  if press.button == 0 and not game.is_stray(press) {
-    game.move_mark(stage.place_near(press.x / press.width))
-  }
+  if press.button == 0 { game.move_mark(stage.place_near(press.x / press.width)) }
 }
 
 view Markings() {
