@@ -5,6 +5,7 @@ import storage
 import ./beaches { Beach }
 import ./boardwalk { Place }
 import ./day { Day, DayNumber }
+import ./stored
 
 const slot_name = "game"
 
@@ -13,47 +14,41 @@ const slot_name = "game"
 data Game { stamp: Text, beach: Beach, number: DayNumber, parkings: List<Place> }
 Game is Json
 
-// A slot whose save has failed holds on to that value, and stops hearing other tabs. So one slot
-// only reads what's really stored, and the other only writes.
-live stored = storage.slot<Game?>(slot_name, none)
-live writer = storage.slot<Game?>(slot_name, none)
+live reader = storage.slot<Game?>(slot_name, none)
+live slot = stored.shared<Game?>(@reader, slot_name, none)
 
 // This is the stamp of what this tab last kept or carried on.
 var own_stamp: Text? = none
 
 // The kept game at the end of its last hour, unless it can't be read or couldn't have been played.
 pub fn offer() -> Day? {
-  game = try @stored.value
+  game = try @slot.value
   if game.parkings.is_empty() { return none }
   day.replay(game.beach, game.number, game.parkings)
 }
 
-// Makes the kept game this tab's own. A tab that has been asleep may not have heard of the newest.
+// Makes the kept game this tab's own, as it is by now.
 pub fn take_up() -> Day? {
-  @stored.read_again()
-  @own_stamp = @stored.value?.stamp
+  @own_stamp = @slot.read_newest()?.stamp
   offer()
 }
 
 // Leaves the kept game for the menu to offer, as it is by now.
 pub fn put_down() {
-  @stored.read_again()
+  _ = @slot.read_newest()
   @own_stamp = none
 }
 
 pub fn keep(today: Day) {
   stamp = page.uuid()
-  @writer.set(Game { stamp, beach: today.beach, number: today.number, parkings: today.parkings() })
+  game = Game { stamp, beach: today.beach, number: today.number, parkings: today.parkings() }
 
-  // If this game's earlier hours stayed, carrying them on would take this brake back.
-  if @writer.has_failed { forget() } else { @own_stamp = stamp }
+  // If this game's earlier hours outlasted a failed save, carrying them on would take this brake
+  // back.
+  if @slot.save(game) { @own_stamp = stamp } else { forget() }
 }
 
-// Forgets this tab's game, but not one that another tab has kept since. Unlike a save, this works
-// when the storage is full.
+// Forgets this tab's game, but not one that another tab has kept since.
 pub fn forget() {
-  @stored.read_again()
-  if @stored.value is some(game) and game.stamp == @own_stamp {
-    _ = Storage.set(:local, slot_name, none)
-  }
+  if @slot.read_newest() is some(game) and game.stamp == @own_stamp { @slot.erase() }
 }

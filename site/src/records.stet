@@ -2,13 +2,12 @@
 import storage
 import ./beaches { Beach }
 import ./stars { Record, SoundRecord }
+import ./stored
 
 const slot_name = "records"
 
-// A slot whose save has failed holds on to that value, and stops hearing other tabs. So one slot
-// only reads what's really stored, and the other only writes.
-live stored = storage.slot(slot_name, Map<Text, Record>())
-live writer = storage.slot(slot_name, Map<Text, Record>())
+live reader = storage.slot(slot_name, Map<Text, Record>())
+live slot = stored.shared(@reader, slot_name, Map<Text, Record>())
 
 // The days that this tab has closed up and couldn't save. It tries them again at each closing.
 var unsaved: List<(Beach, SoundRecord)> = []
@@ -25,7 +24,7 @@ pub fn best_on(beach: Beach) -> SoundRecord? {
 }
 
 // A record that no day could have earned counts as none.
-fn stored_on(beach: Beach) -> SoundRecord? { SoundRecord.of(try @stored.value.get(beach.name)) }
+fn stored_on(beach: Beach) -> SoundRecord? { SoundRecord.of(try @slot.value.get(beach.name)) }
 
 // The new day goes first, so that an earlier one can't take its room.
 pub fn add(beach: Beach, result: SoundRecord) {
@@ -36,14 +35,12 @@ pub fn add(beach: Beach, result: SoundRecord) {
 
 // Returns whether the stored record is now at least as good as this day.
 fn save(beach: Beach, result: SoundRecord) -> Bool {
-  @stored.read_again()
+  var all = @slot.read_newest()
   best = improved(stored_on(beach), result)
   if stored_on(beach) == best { return true }
 
-  var all = copy @stored.value
   all[beach.name] = best
-  @writer.set(all)
-  not @writer.has_failed
+  @slot.save(all)
 }
 
 fn improved(record: SoundRecord?, result: SoundRecord) -> SoundRecord {
