@@ -7,7 +7,7 @@ import ./kept
 import ./links
 import ./records
 import ./settings { Pace }
-import ./stars { SoundRecord }
+import ./stars { ValidRecord }
 import ./weather { clock }
 
 pub view Menu() {
@@ -105,7 +105,7 @@ view BeachCard(beach: Beach) {
   </button>
 }
 
-view Best(record: SoundRecord?) {
+view Best(record: ValidRecord?) {
   live earned = record?.stars else 0
 
   <small class="record">

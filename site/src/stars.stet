@@ -56,7 +56,7 @@ Record is Json
 
 // A Record is whatever was saved, so that one damaged beach doesn't hide the rest. This is one that
 // counts.
-pub type SoundRecord = Record where 0 <= it.stars <= most and it.cones >= 0
+pub type ValidRecord = Record where 0 <= it.stars <= most and it.cones >= 0
 
 // What a finished day is worth.
 pub fn earned(hours: [HourSummary], totals: [Int]) -> Record {
