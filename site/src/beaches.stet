@@ -1,10 +1,11 @@
 // The three beaches, and the sellers who work on them.
 import json { Json }
-import ./boardwalk { Place }
+import ./boardwalk { Place, place_count }
 
 // The sellers are in the order of their carts. `reach` is how many places one can move in an hour.
+// The player's cart rolls from end to end, so its reach limits nothing, and only a rival's is read.
 pub table Seller | title: Str     | initial: Str | reach: Size {
-  you            | "You"          | "Y"          | 23
+  you            | "You"          | "Y"          | place_count - 1
   nonna          | "Nonna Pia"    | "N"          | 3
   captain        | "Captain Cone" | "C"          | 2
   zippy          | "Zippy"        | "Z"          | 5

@@ -1,7 +1,7 @@
 // The cart's bells, which ring a few notes as each phase begins.
 import browser
-import ./boardwalk { player }
 import ./game
+import ./hour { Hour }
 import ./settings
 import ./summary
 
@@ -25,15 +25,15 @@ fn tune() -> List<Int> {
     :shifting if game.hour == 0 => [19, 16, 12, 16, 19, 24]
     :braking => [24, 24]
     :moving(rival) => [9 - 2 * rival]
-    :reviewing => if was_perfect() { [12, 16, 19, 24, 28] } else { [12, 16] }
+    :reviewing => review_tune(game.today.hours[game.hour])
     :closed if summary.outcome(game.totals) is :won(_) => [12, 16, 19, 24, 19, 24, 28, 31]
     :closed => [16, 14, 12, 7]
     else => []
   }
 }
 
-fn was_perfect() -> Bool {
-  game.shares[player] == game.today.hours[game.hour].best().cones
+fn review_tune(played: Hour) -> List<Int> {
+  if summary.is_perfect(played.sales, played.best()) { [12, 16, 19, 24, 28] } else { [12, 16] }
 }
 
 fn play(notes: [Int]) {

@@ -2,6 +2,7 @@
 import ./boardwalk { player }
 import ./game
 import ./hour { Hour }
+import ./summary
 
 pub fn current() -> Text {
   match game.phase {
@@ -58,7 +59,7 @@ fn describe_move(played: Hour, rival: Int) -> Text {
 
 fn review(played: Hour) -> Text {
   (sold, best) = (played.sales[player], played.best())
-  verdict = if sold == best.cones {
+  verdict = if summary.is_perfect(played.sales, best) {
     "Perfect! No place would have sold more."
   } else {
     "Place {best.place + 1} would have sold {best.cones}."

@@ -34,13 +34,15 @@ pub fn warning(shown: Day) -> Text? {
 
 pub fn drop_warning() { (@is_beach_unread, @is_day_unread) = (false, false) }
 
+fn query_for(day: Day) -> Href { "?beach={day.beach.name}&day={day.number}" }
+
 pub fn address_of(day: Day) -> Text {
-  "{window.location.origin}{window.location.pathname}?beach={day.beach.name}&day={day.number}"
+  "{window.location.origin}{window.location.pathname}{query_for(day)}"
 }
 
 // Has the address name this day, without adding a step to Back.
 pub fn point_at(day: Day) {
-  router.replace("?beach={day.beach.name}&day={day.number}")
+  router.replace(query_for(day))
   drop_warning()
 }
 

@@ -117,8 +117,12 @@ pub fn top_rival(totals: [Int]) -> Int {
   top
 }
 
+// An hour is perfect if no place would have sold the player more. This is given the best place,
+// since finding that plays the hour again from every place.
+pub fn is_perfect(sales: [Int], best: Prospect) -> Bool { sales[player] == best.cones }
+
 pub fn perfect_hours(hours: [HourSummary]) -> Int {
-  hours.count(hour => hour.sales[player] == hour.best.cones)
+  hours.count(hour => is_perfect(hour.sales, hour.best))
 }
 
 // The hour that fell the most cones short of its best place, and of equals the earliest.
