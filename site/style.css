@@ -115,42 +115,10 @@ button.big {
   .conditions, .pitch { order: 0; width: auto; font-size: 0.85rem; line-height: 1.15; white-space: normal; }
   .conditions strong { white-space: nowrap; }
   button.big { min-width: 0; min-height: 3.25rem; font-size: 1.1rem; }
-}
 
-/* Practice's buttons go above the big one in a wide window, and beside it in a narrow one. */
-@media (width >= 900px) {
-  .dock:has(.practice-buttons) { grid-template-rows: auto 1fr; row-gap: 0.375rem; }
-  .dock:has(.practice-buttons) > :is(.scores, .commentary) { grid-row: span 2; }
-  .practice-buttons + button.big { align-self: start; min-height: 3.25rem; }
-}
-
-@media (width < 900px) {
-  .dock:has(.practice-buttons) { grid-template-columns: minmax(10rem, 1fr) minmax(0, 1fr); column-gap: 0.375rem; }
-  .dock:has(.practice-buttons) > :is(.scores, .commentary) { grid-column: span 2; }
-  .practice-buttons { align-self: stretch; }
-  .practice-buttons + button.big { min-width: 0; padding-inline: 0; font-size: clamp(1rem, 5vw, 1.3rem); }
-}
-
-/* There's no room for them beside the beach, so in a short window they go under it. */
-@media (height < 640px) and (width >= 520px) and (orientation: landscape) {
+  /* A practice has one more row, for its buttons under the beach. */
   main:has(.practice-buttons) { grid-template: auto auto 1fr auto / minmax(0, calc((100dvh - 7rem) * 2.07)) minmax(11rem, 1fr); }
   main:has(.practice-buttons) .stage { grid-row: span 2; }
-  .dock:has(.practice-buttons) { display: contents; }
-  .dock:has(.practice-buttons) > :is(.scores, .commentary) { grid-area: auto; }
-  .practice-buttons { align-self: stretch; }
-}
-
-/* "Finish as before" finds its room in the gaps, so that the dock needs no more height. */
-@media (width >= 900px) and (height >= 640px) {
-  .dock:has(.finish) { grid-template-columns: auto 1fr clamp(14.5rem, 100% - 44rem, 21rem); column-gap: 0.75rem; }
-}
-
-@media (width < 640px) and (orientation: portrait) {
-  .dock:has(.finish) { row-gap: 0.375rem; }
-  .dock:has(.finish) .commentary { line-height: 1.25; }
-  .practice-buttons:has(.finish) { display: grid; grid-template-columns: auto auto auto; }
-  .finish { grid-column: 1 / -1; }
-  .practice-buttons:has(.finish) + button.big { height: 100%; }
 }
 
 /* The narrowest short windows have room for the clock or its pips, and not both. */
