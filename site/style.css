@@ -1,5 +1,12 @@
 @import "stet/look";
 
+/* Plain CSS can't name a query. Stet's Tailwind can, and with its theme emptied, it adds no styles. */
+@import "tailwindcss/theme";
+@theme { --*: initial; }
+
+/* A short, wide window, such as a phone on its side. Any sheet can say `@variant short-window`. */
+@custom-variant short-window (@media (height < 640px) and (width >= 520px) and (orientation: landscape));
+
 @palette { color: #d92b6c; gray: warm }
 
 :root {
@@ -105,8 +112,8 @@ button.big {
   .stage { flex: 1 0 auto; align-self: center; }
 }
 
-/* In a short, wide window, such as a phone on its side, the controls go beside the beach. */
-@media (height < 640px) and (width >= 520px) and (orientation: landscape) {
+/* In a short window the controls go beside the beach. */
+@variant short-window {
   main { padding: 0.25rem 0.75rem; gap: 0.25rem 0.75rem; }
   main:has(.stage) { width: 100%; grid-template-columns: minmax(0, calc((100dvh - 3.5rem) * 2.07)) minmax(11rem, 1fr); align-items: start; }
   main > header { grid-column: 1 / -1; flex-wrap: nowrap; column-gap: 0.75rem; }

@@ -57,7 +57,7 @@
 
 /* In a short window, whether wide or narrow, the dock is a column beside the beach. Practice's
    buttons don't fit there, so its parts join the page's grid, where those go under the beach. */
-@media (height < 640px) and (width >= 520px) and (orientation: landscape) {
+@variant short-window {
   .dock { grid-template: auto 1fr auto / minmax(0, 1fr); gap: 0.4rem; align-self: stretch; }
   .commentary { min-height: 5lh; font-size: 0.8rem; line-height: 1.25; }
 

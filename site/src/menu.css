@@ -76,7 +76,7 @@
   .beach .scoop:first-of-type { margin-inline-start: 0.25rem; }
 }
 
-@media (height < 640px) and (width >= 520px) and (orientation: landscape) {
+@variant short-window {
   .menu, .beaches { display: flex; flex-direction: column; align-items: stretch; gap: 0.35rem; }
   .alert, .carry-on { padding: 0.2rem 0.5rem; line-height: 1.25; }
   .alert, .carry-on small { font-size: 0.8rem; }

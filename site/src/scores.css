@@ -20,7 +20,7 @@
   .name { font-size: 0.75rem; }
 }
 
-@media (height < 640px) and (width >= 520px) and (orientation: landscape) {
+@variant short-window {
   .scores { flex-wrap: wrap; gap: 0.25rem; }
   .scores li { flex-basis: 40%; min-width: 0; padding: 0.15rem 0.4rem; border-top-width: 3px; }
   .name { font-size: 0.7rem; }
