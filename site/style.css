@@ -37,7 +37,7 @@ main {
 
 main > header { display: flex; flex-wrap: wrap; gap: 0.25rem 1.5rem; align-items: center; }
 h1 { margin: 0 auto 0 0; color: var(--primary-text); font-size: clamp(0.9rem, 4.6vw, 1.6rem); font-weight: 800; }
-h1.practice { padding: 0 0.7em; border-radius: 1em; background: var(--primary-text); color: var(--page); line-height: 1.25; }
+.practice-heading { padding: 0 0.7em; border-radius: 1em; background: var(--primary-text); color: var(--page); line-height: 1.25; }
 
 .pitch { margin: 0; font-size: 1rem; }
 .tools { display: flex; }
@@ -46,35 +46,6 @@ h1.practice { padding: 0 0.7em; border-radius: 1em; background: var(--primary-te
 .star { display: flex; color: var(--muted-foreground); }
 .star svg { width: 1.1em; height: 1.1em; stroke-width: 1.5; }
 .star.earned svg { fill: #ffc531; stroke: #b97800; }
-
-@media (width < 1200px) {
-  .pitch { order: 1; width: 100%; }
-}
-
-/* The beach gives up just the height that the menu's notices need to keep its buttons in sight. */
-@media (width >= 900px) and (height >= 640px) {
-  main:has(.notices) {
-    grid-template-rows: auto minmax(0, calc((min(100vw, var(--widest-page)) - 2rem) * 580 / 1200)) max-content;
-    align-content: start;
-    height: 100dvh;
-  }
-
-  main:has(.notices) .stage { justify-self: center; height: 100%; }
-}
-
-/* The words keep their room, so that the clock doesn't shift as the weather changes. */
-@media (width >= 900px) {
-  .weather { min-width: 11.5em; }
-}
-
-@media (width < 900px) {
-  main > header { column-gap: 0; }
-  .conditions { order: 1; width: 100%; }
-
-  /* The controls are stacked here, and with the header they take 22.5rem of the window's height. */
-  main:has(.dock) { --widest-beach: max(18rem, (100dvh - 22.5rem) * 2.07); }
-  .stage { justify-self: center; width: min(100% + 2 * var(--bleed, 0px), var(--widest-beach, 100vw)); }
-}
 
 .conditions { display: flex; gap: 0.75rem; align-items: center; margin: 0; font-size: 1rem; }
 .conditions strong { min-width: 3.2em; font: 800 1.2rem var(--font-heading); }
@@ -98,6 +69,35 @@ button.big {
 .seller-nonna { --seller: #0f8f78; }
 .seller-captain { --seller: #5b58dc; }
 .seller-zippy { --seller: #d97400; }
+
+@media (width < 1200px) {
+  .pitch { order: 1; width: 100%; }
+}
+
+/* The beach gives up just the height that the menu's pinned row needs to keep its buttons in sight. */
+@media (width >= 900px) and (height >= 640px) {
+  main:has(.pinned) {
+    grid-template-rows: auto minmax(0, calc((min(100vw, var(--widest-page)) - 2rem) * 580 / 1200)) max-content;
+    align-content: start;
+    height: 100dvh;
+  }
+
+  main:has(.pinned) .stage { justify-self: center; height: 100%; }
+}
+
+/* The words keep their room, so that the clock doesn't shift as the weather changes. */
+@media (width >= 900px) {
+  .weather { min-width: 11.5em; }
+}
+
+@media (width < 900px) {
+  main > header { column-gap: 0; }
+  .conditions { order: 1; width: 100%; }
+
+  /* The controls are stacked here, and with the header they take 22.5rem of the window's height. */
+  main:has(.dock) { --widest-beach: max(18rem, (100dvh - 22.5rem) * 2.07); }
+  .stage { justify-self: center; width: min(100% + 2 * var(--bleed, 0px), var(--widest-beach, 100vw)); }
+}
 
 /* An upright phone gives the beach its whole width. */
 @media (width < 640px) {

@@ -46,7 +46,7 @@ view Page() {
   >
     <header>
       if game.is_practice() {
-        <h1 class="practice">"Practice"</h1>
+        <h1 class="practice-heading">"Practice"</h1>
       } else {
         <h1>"The Ice Cream Standoff"</h1>
       }

@@ -37,7 +37,7 @@ footer button, footer select { min-height: 2.75rem; }
 .practice-from select { width: auto; border-start-start-radius: 0; border-end-start-radius: 0; }
 
 /* The line is kept while it's empty, so that the buttons don't move under a finger. */
-.notice {
+.copy-status {
   contain: inline-size;
   min-height: 1lh;
   margin: 0 0 0.4rem;

@@ -52,7 +52,7 @@ pub view Closing() {
 
 view NextSteps() {
   live wait = double_press.closing_wait()
-  var notice = ""
+  var copy_status = ""
   var from_hour = summary.weakest_hour(game.summaries)
 
   action copy_challenge() {
@@ -63,24 +63,24 @@ view NextSteps() {
     is_copied = await Clipboard.write(
       "I sold {sold} at {game.today.beach.title}. Can you beat that? {address}"
     )
-    @notice = if is_copied {
+    @copy_status = if is_copied {
       "A link to this day is on your clipboard."
     } else {
       "This browser wouldn't copy the link. It's {address}"
     }
 
-    Window.scroll_into_view("notice")
+    Window.scroll_into_view("copy-status")
 
     // An address that has to be copied by hand stays.
     if is_copied {
       await sleep(5s)
-      @notice = ""
+      @copy_status = ""
     }
   }
 
-  // The notice has a line of its own, since anything that floats could cover the buttons.
+  // The status has a line of its own, since anything that floats could cover the buttons.
   <div class="next-steps">
-    <p id="notice" class="notice" role="status">{@notice}</p>
+    <p id="copy-status" class="copy-status" role="status">{@copy_status}</p>
     <div class="row">
       <div class="practice-from">
         <button disabled={@wait.is_on} on.click={game.practice_from(@from_hour)}>

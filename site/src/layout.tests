@@ -105,7 +105,7 @@ test "in any window, the beach, the scores and the big button all show without s
 }
 
 fn notice_box(tab: BrowserTab) -> BoundingBox {
-  tab.bounding_box(css(".notice", text: "A link to this day is on your clipboard."))
+  tab.bounding_box(css(".copy-status", text: "A link to this day is on your clipboard."))
 }
 
 fn is_notice_clear_of_buttons(tab: BrowserTab) -> Bool {

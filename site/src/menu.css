@@ -1,7 +1,7 @@
 .menu { display: grid; grid-template-columns: 1fr auto auto; gap: 0.75rem 1.25rem; align-items: center; min-height: 5.5rem; }
 
-/* These stay in view when a small window scrolls down to "Start the day". */
-.notices {
+/* A link's warning and "Carry on" stay in view when a small window scrolls down to "Start the day". */
+.pinned {
   position: sticky;
   top: 0.25rem;
   z-index: 1;
@@ -13,7 +13,7 @@
   box-shadow: 0 0 0 0.25rem var(--page);
 }
 
-.notices > * { flex: 1 1 20rem; }
+.pinned > * { flex: 1 1 20rem; }
 .alert { align-items: center; margin: 0; padding-block: 0.4rem; border: 1px solid #d99100; }
 .carry-on { flex-wrap: wrap; gap: 0 0.75rem; min-height: 2.75rem; height: auto; border-radius: 1.375rem; }
 .carry-on strong { font: 800 1.1rem var(--font-heading); }
@@ -49,7 +49,7 @@
 
 .starts { display: flex; gap: 0.4rem 0.5rem; }
 .starts .big { flex: 1 1 auto; min-width: 0; }
-.practice { height: auto; min-height: 2.25rem; border-radius: 2rem; font: 800 1rem var(--font-heading); }
+.start-practice { height: auto; min-height: 2.25rem; border-radius: 2rem; font: 800 1rem var(--font-heading); }
 
 /* In one row with the beaches, the rest is stacked in twos, so as not to squeeze them. */
 @media (width >= 1100px) {
@@ -83,7 +83,7 @@
   .beach { padding: 0.2rem 0.5rem; }
   .starts { flex-direction: row; gap: 0.35rem; min-width: 0; }
   .starts .big { padding-inline: 0.4rem; font-size: 1rem; line-height: 1.1; white-space: normal; }
-  .practice { padding-inline: 0.5rem; font-size: 0.85rem; }
+  .start-practice { padding-inline: 0.5rem; font-size: 0.85rem; }
   .options button { padding-inline: 0.4rem; font-size: 0.8rem; }
   .day { display: flex; gap: 0.5rem; align-items: center; }
 }

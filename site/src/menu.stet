@@ -21,7 +21,7 @@ pub view Menu() {
 
   <section class="menu" aria-label="New day">
     if @warning is not none or @offer is not none {
-      <div class="notices">
+      <div class="pinned">
         if @warning is some(warning) {
           <p class="alert warning" role="alert"><Icon name={icons.triangle_alert}/>{warning}</p>
         }
@@ -49,7 +49,7 @@ pub view Menu() {
       >
         "Start the day"
       </button>
-      <button class="practice" on.click={game.start_practice()}>"Practice"</button>
+      <button class="start-practice" on.click={game.start_practice()}>"Practice"</button>
     </div>
   </section>
 }
