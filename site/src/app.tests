@@ -1,7 +1,26 @@
 import test_tabs { css, open_tab }
-import ./helpers { await_button, far_left, play_day, sellers, start_game }
+import ./helpers {
+  await_button, commentary, far_left, play_day, play_hour, real_day, scores, sellers, spit,
+  start_game,
+}
 
 with test_tabs
+
+test "README.md's example plays as it's shown" {
+  set_time_limit(240s)
+  tab = open_tab(spit)
+  tab.set_frame_rate(10)
+  tab.click("Amble")
+  tab.click("Start the day")
+  play_hour(tab, real_day[0])
+  expect scores(tab) == ["10", "32", "14"]
+  expect commentary(tab).starts_with("You sold 10 cones. Place 1 would have sold 17.")
+
+  tab.click("Next hour")
+  play_day(tab, real_day[1..])
+  expect scores(tab) == ["342", "136", "154"] and tab.count(css(".earned")) == 2
+  expect tab.texts(css("h2")) == ["You win by 188 cones!"]
+}
 
 test "the hotel's morning shadow leans to the right" {
   tab = open_tab("/")
