@@ -11,7 +11,7 @@ pub fn current() -> Text {
       "It's day {game.today.number} at {game.today.beach.title}. Here we go!"
     :shifting => "The shade and the tide move, and so does the crowd."
     :rolling => advice(game.hour)
-    :trying(mark) => describe_try(game.tried(mark))
+    :trying => describe_try(game.tried())
     :braking => "You park at place {game.carts.places[player] + 1}."
     :weighing(rival) => "{game.sellers[rival].title} counts the customers at each place in reach…"
     :moving(rival) => describe_move(game.today.hours[game.hour], rival)

@@ -44,7 +44,7 @@ pub view Dock() {
 view Step(side: Side) {
   <button
     aria-label="Move the mark {side.name}"
-    aria-disabled={not game.is_trying}
+    aria-disabled={game.phase != :trying}
     on.click={game.step_mark(side)}
   >
     <Icon name={if side == :left { icons.arrow_left } else { icons.arrow_right }}/>
@@ -53,7 +53,7 @@ view Step(side: Side) {
 
 table button_label(phase: Phase, is_last_hour: Bool, is_practice: Bool) -> Str {
   :rolling                   | _     | _     => "Brake!"
-  :trying(_)                 | _     | _     => "Park"
+  :trying                    | _     | _     => "Park"
   :braking                   | _     | false => "Braking…"
   :braking                   | _     | true  => "Parking…"
   :weighing(_) or :moving(_) | _     | _     => "Skip ahead"

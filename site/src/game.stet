@@ -21,12 +21,11 @@ import ./weather { hour_count }
 // A practice that began from a real day's closing remembers that day, even through other practices.
 type Kind = real | practice | practice_of(real_day: Day)
 
-// In practice, each hour has tries where a real game's cart would roll.
 pub type Phase =
   | choosing
   | shifting
   | rolling
-  | trying(mark: Place)
+  | trying
   | braking
   | weighing(rival: Int)
   | moving(rival: Int)
@@ -39,6 +38,10 @@ var kind = Kind.real
 pub var phase = Phase.choosing
 pub var rolling_cart = Roll.from(0)
 
+// In practice, each hour has tries where a real game's cart would roll, and this is what's tried.
+// It's kept out of `phase` so that moving it doesn't redraw all that reads the phase.
+var mark: Place = 0
+
 // This is the hour that's shown, and `time` catches up with it while the tide and the shadows move.
 pub var hour = 0
 pub var time = 0.0
@@ -48,7 +51,6 @@ pub live people = @today.crowds[@hour]
 pub live customers = crowd.customers(@people)
 pub live is_last_hour = @hour == hour_count - 1
 pub live is_playing = @phase is not :choosing | :closed
-pub live is_trying = @phase is :trying(_)
 pub live can_take_back = is_practice() and @is_playing and not @today.hours.is_empty()
 pub live can_finish = @day_to_finish_as is not none
 
@@ -69,16 +71,16 @@ pub live is_rolling = @phase is :choosing | :rolling
 
 // The boardwalk as a press would leave it, and the player's place there.
 live if_braked = @today.carts.after_braking(@rolling_cart.aim(), @rolling_cart.heading)
-pub live target = if @phase is :trying(mark) { mark } else { @if_braked.places[player] }
+pub live target = if @phase == :trying { @mark } else { @if_braked.places[player] }
 
 // The whole hour as parking at the mark would play it.
-pub fn tried(mark: Place) -> Hour {
-  @today.preview(mark) else panic("the mark isn't on a free place")
+pub fn tried() -> Hour {
+  @today.preview(@mark) else panic("the mark isn't on a free place")
 }
 
 pub live carts: Carts = match @phase {
   :choosing | :rolling => @if_braked
-  :trying(mark) => tried(mark).carts()
+  :trying => tried().carts()
   :braking => @today.hours[@hour].stages[player]
   :weighing(rival) => @today.hours[@hour].stages[rival - 1]
   :moving(rival) => @today.hours[@hour].stages[rival]
@@ -86,7 +88,7 @@ pub live carts: Carts = match @phase {
 }
 
 // During a try the carts stand still, and `carts` is where they would end up.
-pub live standing = if @is_trying { @today.carts } else { @carts }
+pub live standing = if @phase == :trying { @today.carts } else { @carts }
 
 // What each cart would sell if nobody moved again.
 pub live shares = market.sales(@customers, @carts)
@@ -102,7 +104,7 @@ pub live summaries = if @phase == :closed { @today.hours.map(summary.summarize) 
 pub live goals = stars.goals(@summaries, @totals)
 
 // A real game never shows a try, and a practice's cart never rolls.
-tested claim if @is_trying { is_practice() }
+tested claim if @phase == :trying { is_practice() }
 tested claim if @is_rolling { not is_practice() }
 
 // A practice of a real day is of the same day on the same beach.
@@ -135,8 +137,8 @@ pub fn start() {
 }
 
 pub fn start_practice() {
-  @kind = :practice
-  show(@today, :trying(@today.carts.places[player]), 0)
+  (@kind, @mark) = (:practice, @today.carts.places[player])
+  show(@today, :trying, 0)
   double_press.settle_in()
 }
 
@@ -157,18 +159,18 @@ pub fn finish_as_before() {
 }
 
 fn reopen(played: Int) {
-  show(@today.reopened(played), :trying(@today.parkings()[played]), played)
+  @mark = @today.parkings()[played]
+  show(@today.reopened(played), :trying, played)
 }
 
 pub fn step_mark(side: Side) {
-  :trying(mark) = @phase else return
-  if @today.carts.next_free(mark, side) is some(next) { move_mark(next) }
+  if @today.carts.next_free(@mark, side) is some(next) { move_mark(next) }
 }
 
 // If a rival is there, the mark goes to the nearest free place, and of two the left.
 pub fn move_mark(aim: Place) {
-  if not @is_trying { return }
-  @phase = :trying(@today.carts.stopping_place(aim, :left))
+  if @phase != :trying { return }
+  @mark = @today.carts.stopping_place(aim, :left)
   double_press.end_settling()
 }
 
@@ -178,7 +180,7 @@ pub fn press() {
 
   match @phase {
     :rolling => brake()
-    :trying(mark) => if @today.park(mark) { show_replies() }
+    :trying => if @today.park(@mark) { show_replies() }
     :weighing(_) | :moving(_) => skip_replies()
     :reviewing => if @is_last_hour { close() } else { start_hour(@hour + 1) }
     :braking | :selling | :shifting | :choosing | :closed => return
@@ -295,5 +297,5 @@ action start_hour(next: Int) {
     @time = from + (F64(next) - from) * done
   }
 
-  @phase = if is_practice() { :trying(parked) } else { :rolling }
+  if is_practice() { (@phase, @mark) = (:trying, parked) } else { @phase = :rolling }
 }

@@ -24,7 +24,7 @@ pub view Beach() {
     style.--zoom={stage.zoom}
     style.--crowd-zoom={stage.crowd_zoom}
     class.can-brake={game.phase == :rolling}
-    class.can-try={game.is_trying}
+    class.can-try={game.phase == :trying}
     on.pointerdown={if event.button == 0 { game.brake() }}
     on.mousedown={try_place(event)}
   >
@@ -85,12 +85,12 @@ fn try_place(press: PointerEvent) {
 
 view Markings() {
   match game.phase {
-    :choosing | :rolling | :trying(_) | :braking => {
+    :choosing | :rolling | :trying | :braking => {
       for rival in 1..game.sellers.size {
         <chalk.Reach seller={game.sellers[rival]} place={game.standing.places[rival]}/>
       }
       if game.phase != :braking {
-        <carts.Target place={game.target} is_long={game.is_trying}/>
+        <carts.Target place={game.target} is_long={game.phase == :trying}/>
       }
     }
     :weighing(rival) | :moving(rival) => {
